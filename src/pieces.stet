@@ -1,0 +1,128 @@
+// The kinds of piece that the owner has, and the ways in which each can be laid.
+import ./geometry { Pose, Shape }
+import ./joints { Connector, End }
+
+// A stretch of track from a piece's end a to one of its other ends.
+pub data Route { shape: Shape, far_connector: Connector }
+
+// A switch has two routes, which lead to its ends b and c. Any other piece has one.
+pub type Routes = List<Route> where 1 <= it.size <= 2
+
+pub data Kind {
+  name: Text,
+  near_connector: Connector,  // at end a
+  routes: Routes,
+  can_flip: Bool = false,  // it has rails on both faces
+  spare: Size = 0,         // how many the owner has, besides those in the layout
+}
+
+// 0 is end a, 1 is b and 2 is c.
+pub type EndIndex = Int where 0 <= it <= 2
+
+// One way to lay a piece: which end goes first, which end the track goes on from, and which face is
+// up. The kind is an index into the layout's kinds.
+pub data Way {
+  kind: Size,
+  entry: EndIndex,
+  exit: EndIndex,
+  is_flipped: Bool,
+  shape: Shape,
+  entry_connector: Connector,
+  exit_connector: Connector,
+}
+
+// A piece on the floor. Its origin is at end a, and points into the piece.
+pub data Piece { kind: Size, origin: Pose, is_flipped: Bool }
+
+pub fn end_letter(index: EndIndex) -> Str { ["a", "b", "c"][index] }
+
+pub fn Kind.is_switch(self) -> Bool { @routes.size > 1 }
+
+fn Route.shape_when(self, is_flipped: Bool) -> Shape {
+  if is_flipped { @shape.mirrored() } else { @shape }
+}
+
+// Lists the ways to lay this kind, whose index is given. Those that enter at end a come first.
+pub fn Kind.ways(self, index: Size) -> List<Way> {
+  var forward = List<Way>()
+  for is_flipped in [false, true] {
+    if is_flipped and not @can_flip { continue }
+    for route_index, route in @routes {
+      forward.push(Way {
+        kind: index,
+        entry: 0,
+        exit: route_index + 1,
+        is_flipped,
+        shape: route.shape_when(is_flipped),
+        entry_connector: @near_connector,
+        exit_connector: route.far_connector,
+      })
+    }
+  }
+
+  var ways = List<Way>()
+  for way in forward + forward.map(way => way.reversed()) {
+    // A switch's ways all differ, since each leaves its third end somewhere else.
+    if @is_switch() or not ways.any(other => other.acts_like(way)) { ways.push(way) }
+  }
+
+  ways
+}
+
+fn Way.acts_like(self, other: Way) -> Bool {
+  @shape == other.shape and @entry_connector == other.entry_connector
+}
+
+// How a layout file writes this way. Two ways share a word if only their connectors differ.
+pub fn Kind.word_for(self, way: Way) -> Text {
+  if @is_switch() {
+    face = if way.is_flipped { ":flipped" } else { "" }
+    return "{@name}:{end_letter(way.entry)}{end_letter(way.exit)}{face}"
+  }
+
+  match way.shape {
+    :straight(_) => @name
+    :curve(_, turn) => if turn > 0 { "{@name}:left" } else { "{@name}:right" }
+  }
+}
+
+// The same piece in the same place, for a train that's going the other way.
+pub fn Way.reversed(self) -> Way {
+  Way {
+    ..self,
+    entry: @exit,
+    exit: @entry,
+    shape: @shape.mirrored(),
+    entry_connector: @exit_connector,
+    exit_connector: @entry_connector,
+  }
+}
+
+pub fn Way.fits(self, tip: End) -> Bool { @entry_connector == tip.connector.mate }
+
+// The end that the track goes on from, once the piece is laid at the tip.
+pub fn Way.exit_from(self, tip: End) -> End {
+  End { pose: tip.pose.after(@shape), connector: @exit_connector }
+}
+
+pub fn Way.piece_at(self, tip: End) -> Piece {
+  origin = if @entry == 0 { tip.pose } else { @exit_from(tip).pose.reversed() }
+  Piece { kind: @kind, origin, is_flipped: @is_flipped }
+}
+
+// The piece's center lines, which all start at its origin.
+pub fn Piece.shapes(self, kinds: [Kind]) -> List<Shape> {
+  kinds[@kind].routes.map(route => route.shape_when(@is_flipped))
+}
+
+// The piece's ends, starting with a.
+pub fn Piece.ends(self, kinds: [Kind]) -> List<End> {
+  kind = kinds[@kind]
+  var ends: List<End> = [End { pose: @origin.reversed(), connector: kind.near_connector }]
+  for route in kind.routes {
+    pose = @origin.after(route.shape_when(@is_flipped))
+    ends.push(End { pose, connector: route.far_connector })
+  }
+
+  ends
+}
