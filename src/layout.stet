@@ -1,0 +1,27 @@
+// The owner's track: what's on the floor, and what's spare.
+import ./joints { End }
+import ./pieces { EndIndex, Kind, Piece, Way, end_letter }
+
+pub data Layout { kinds: List<Kind> = [], pieces: List<Piece> = [] }
+
+// An end, and the index of the piece that it belongs to.
+pub data PieceEnd { piece: Size, index: EndIndex, end: End }
+
+// People count pieces from 1, so the third piece's far end is "3b".
+pub fn PieceEnd.name(self) -> Text { "{@piece + 1}{end_letter(@index)}" }
+
+// Every end of every piece, in the order that the pieces were laid.
+pub fn Layout.ends(self) -> List<PieceEnd> {
+  var ends = List<PieceEnd>()
+  for number, piece in @pieces {
+    for index, end in piece.ends(@kinds) { ends.push(PieceEnd { piece: number, index, end }) }
+  }
+
+  ends
+}
+
+// Lays a piece against the tip, and returns the new tip.
+pub fn Layout.lay(edit self, tip: End, way: Way) -> End {
+  @pieces.push(way.piece_at(tip))
+  way.exit_from(tip)
+}

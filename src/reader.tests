@@ -1,0 +1,71 @@
+import ./samples { wooden, wooden_layout }
+
+fn mistake_in(lines: Str) -> Text {
+  _ = wooden_layout(lines) catch mistake { return "{mistake.line_number}: {mistake.message}" }
+  "none"
+}
+
+test "a piece has a shape, connectors and a count of spares" {
+  text = "\u{feff}# A set\r\n\r\npiece Y switch curve 9.5 left 90 curve 0.001 right flips ends clip peg socket"
+  routes: pieces.Routes = [
+    Route { shape: :curve(9500, 2), far_connector: :peg },
+    Route { shape: :curve(1, -1), far_connector: :socket },
+  ]
+  expect parse("{text}\nspare 2*Y Y 0*Y  # Y").kinds
+    == [Kind { name: "Y", near_connector: :clip, routes, can_flip: true, spare: 3 }]
+}
+
+test "every length reads back exactly" (length: Length) {
+  expect parse_length("{length / 1000}.{(length % 1000).zero_pad(3)}") == length
+}
+
+test "a length is never rounded or guessed" {
+  word =
+    each("0", "-1", "+1", "1.", ".5", "1.0001", "1e3", "1.-5", "10000.001", "99999999999999999999")
+  expect parse_length(word) is none
+}
+
+test "a piece is turned so that its connector fits" {
+  layout = wooden_layout("lay A; from 1a; lay A E:right")
+  ends = layout.ends()
+  expect ends[3].end == ends[0].end.mate()
+  expect ends[5].end == ends[2].end.mate() and ends[4].end.pose.heading == 3
+}
+
+test "skip leaves a hole where its pieces would be" {
+  whole = wooden_layout("lay A 2*E:left L:ac").pieces
+  expect wooden_layout("lay A; skip 2*E:left; lay L:ac").pieces == [whole[0], whole[3]]
+}
+
+test "a mistake is reported with its line" {
+  expect mistake_in("go A") == "8: expected piece, spare, lay, skip or from, but found 'go'"
+  expect mistake_in("lay") == "8: expected pieces, such as A 4*E:left, but the line ends"
+  expect mistake_in("lay A;;lay Z") == "10: no piece called 'Z' has been defined above this line"
+  expect mistake_in("lay E") == "8: expected E:left or E:right, but found 'E'"
+  expect mistake_in("lay L:bc") == "8: expected L:ab or L:ac or L:ba or L:ca, but found 'L:bc'"
+  expect mistake_in("spare 1001*A")
+    == "8: expected a count from 0 to 1000 before the *, but found '1001*A'"
+  expect mistake_in("piece A straight 1") == "8: there's already a piece called A"
+  expect mistake_in("piece B:1 straight 1")
+    == "8: expected a printable name without : or *, but found 'B:1'"
+  expect mistake_in("piece B straight 1 left")
+    == "8: expected the end of the line, but found 'left'"
+  expect mistake_in("piece B curve 90 left 30")
+    == "8: expected an angle of 45, 90, 135, 180, 225, 270 or 315 degrees, but found '30'"
+  expect mistake_in("piece B straight 1 ends peg")
+    == "8: expected peg, socket or clip, for each end, but the line ends"
+  expect mistake_in("piece B switch straight 1 straight 1")
+    == "8: a switch's two routes have to differ"
+}
+
+test "from has to name an end that exists" {
+  word = each("0a", "2a", "1c", "1", "a", "1ab", "a1", "1é", "99999999999999999999a")
+  expect mistake_in("lay A; from {word}")
+    == "9: expected an end of a piece that's already laid, such as 1a, but found '{word}'"
+}
+
+test "a damaged file is read or refused, with no panic" (position: u16, noise: Text) {
+  text = wooden + "spare 2*A\nlay L:ab 2*E:left\nfrom 1c\nskip A\n"
+  at = Int(position) % text.size
+  _ = parse("{text[..at]}{noise}{text[at + 1..]}") catch _ { Layout {} }
+}
