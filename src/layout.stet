@@ -1,8 +1,12 @@
 // The owner's track: what's on the floor, and what's spare.
+import ./geometry { max_length }
 import ./joints { End }
 import ./pieces { EndIndex, Kind, Piece, Way, end_letter }
 
-pub data Layout { kinds: List<Kind> = [], pieces: List<Piece> = [] }
+// How wide the track is, in micrometers. The least is narrower than any toy's.
+pub type Width = Int where 5000 <= it <= max_length
+
+pub data Layout { kinds: List<Kind> = [], pieces: List<Piece> = [], width: Width = 40_000 }
 
 // An end, and the index of the piece that it belongs to.
 pub data PieceEnd { piece: Size, index: EndIndex, end: End }

@@ -2,6 +2,7 @@
 import cli
 import io
 import system
+import ./floor { Floor }
 import ./layout { Layout }
 import ./reader
 import ./report
@@ -40,7 +41,8 @@ fn print(text: Str) {
 fn run(options: Options) -> Outcome {
   layout = read_layout(options.file)
   survey = Survey.of(layout.ends())
-  print(report.findings(layout, survey))
+  floor = Floor.of(layout)
+  print(report.findings(layout, survey) + report.overlaps(floor.overlaps(layout)))
   if survey.open.is_empty() { :closed } else { :open }
 }
 

@@ -25,6 +25,14 @@ test "the exit code says whether the layout closes" with scenarios {
   })
 }
 
+test "a layout that crosses itself can still close" with scenarios {
+  with_tool(() => {
+    eight = run_command("", input: wooden + "piece R straight 404\nlay R 6*E:left R 6*E:right")
+    expect eight.exit_code == 0
+    expect eight.stdout.contains("Overlaps:\n  piece 8 lies across piece 1\n")
+  })
+}
+
 test "input that can't be used is refused" with scenarios {
   with_tool(() => {
     expect run_command("x") == refusal("\"x\": no such file or folder")

@@ -1,7 +1,7 @@
 // Reads a layout file. README.md describes the format.
 import ./geometry { Length, Pose, Shape, max_length, micrometers_per_mm }
 import ./joints { Connector, End }
-import ./layout { Layout }
+import ./layout { Layout, Width }
 import ./pieces { Kind, Route, Way, end_letter }
 
 pub data Mistake { line_number: Int, message: Text }
@@ -34,11 +34,12 @@ fn Reader.read_line(edit self, line: [Str]) {
   var words = Words { rest: line }
   match words.next("a command") {
     "piece" => @define(read_kind(edit words))
+    "width" => @layout.width = read_width(edit words)
     "spare" => for word in words.all_left("pieces, such as 4*A") { @add_spares(word) }
     "lay" => for word in words.all_left("pieces, such as A 4*E:left") { @follow(word, true) }
     "skip" => for word in words.all_left("pieces, such as A 4*E:left") { @follow(word, false) }
     "from" => @tip = @find_end(words.next("an end, such as 3c"))
-    other => fail expected("piece, spare, lay, skip or from", other)
+    other => fail expected("piece, width, spare, lay, skip or from", other)
   }
 
   if words.rest.first() is some(extra) { fail expected("the end of the line", extra) }
@@ -162,6 +163,10 @@ fn read_length(edit words: Words) -> Length {
   wanted = "a length from 0.001 to {max_length / micrometers_per_mm} mm, with at most 3 decimals"
   word = words.next(wanted)
   parse_length(word) else fail expected(wanted, word)
+}
+
+fn read_width(edit words: Words) -> Width {
+  Width.of(read_length(edit words)) else fail Problem { message: "track is at least 5 mm wide" }
 }
 
 fn parse_length(word: Str) -> Length? {

@@ -38,7 +38,8 @@ test "skip leaves a hole where its pieces would be" {
 }
 
 test "a mistake is reported with its line" {
-  expect mistake_in("go A") == "8: expected piece, spare, lay, skip or from, but found 'go'"
+  expect mistake_in("go A") == "8: expected piece, width, spare, lay, skip or from, but found 'go'"
+  expect mistake_in("width 4.9") == "8: track is at least 5 mm wide"
   expect mistake_in("lay") == "8: expected pieces, such as A 4*E:left, but the line ends"
   expect mistake_in("lay A;;lay Z") == "10: no piece called 'Z' has been defined above this line"
   expect mistake_in("lay E") == "8: expected E:left or E:right, but found 'E'"

@@ -24,6 +24,12 @@ pub fn findings(layout: Layout, survey: Survey) -> Text {
     + section("Gaps", survey.gaps().flat_map(gap => gap_lines(gap)))
 }
 
+// Overlaps don't stop a layout from closing, since it may have an overpass.
+pub fn overlaps(pairs: [(Size, Size)]) -> Text {
+  lines = pairs.map(((upper, lower)) => "piece {upper + 1} lies across piece {lower + 1}")
+  section("Overlaps", lines)
+}
+
 // A section with no lines is left out.
 fn section(title: Str, lines: [Text]) -> Text {
   if lines.is_empty() { return "" }
