@@ -1,0 +1,147 @@
+// Finds bridges by meeting in the middle. Stubs of spare track grow from every open end, and two
+// stubs whose tips join make a bridge. So a bridge of 8 pieces takes only stubs of 4.
+import ./bridge { Bridge, are_spare, is_within_spares }
+import ./floor { Floor, Footprint }
+import ./joints { End }
+import ./layout { Layout, PieceEnd }
+import ./pieces { Way }
+
+// How many stubs and meetings a search may try. This keeps it to seconds, and under a gigabyte.
+pub const usual_effort = 4_000_000
+
+pub data Found {
+  // There's one for each pair of ends and each handful of pieces, in whatever order those go.
+  bridges: List<Bridge>,
+  // No bridge of this many pieces or fewer was missed. It's less than was asked for if the search
+  // ran out of effort.
+  complete_up_to: Size,
+}
+
+// `root` indexes the open ends, `parent` the stubs that are one piece shorter, and `way` the
+// choices. A stub of no pieces has no use for the last two.
+data Stub { tip: End, root: Size, parent: Size = 0, way: Size = 0 }
+
+type Search {
+  layout: read Layout,
+  floor: read Floor,
+  open: [PieceEnd],
+  choices: List<Way>,
+  stubs: List<List<Stub>>,  // by their number of pieces
+  effort: Int,
+}
+
+type OutOfEffort {}
+
+pub fn find_bridges(
+  layout: Layout,
+  floor: Floor,
+  open: [PieceEnd],
+  max_pieces: Size,
+  effort: Size = usual_effort,
+) -> Found {
+  claim every bridge in result.bridges { is_within_spares(bridge.ways, layout.kinds) }
+
+  var bridges = List<Bridge>()
+  if open.size < 2 { return Found { bridges, complete_up_to: max_pieces } }
+
+  roots = List.filled_by(open.size, root => Stub { tip: open[root].end, root })
+  var search = Search { layout, floor, open, choices: spare_ways(layout), stubs: [roots], effort }
+  for length in 1..=min(max_pieces, layout.kinds.sum(kind => kind.spare)) {
+    found = search.bridges_of(length) catch _ {
+      return Found { bridges, complete_up_to: length - 1 }
+    }
+
+    bridges.append(found)
+  }
+
+  Found { bridges, complete_up_to: max_pieces }
+}
+
+fn spare_ways(layout: Layout) -> List<Way> {
+  var ways = List<Way>()
+  for index, kind in layout.kinds {
+    if kind.spare > 0 { ways.append(kind.ways(index)) }
+  }
+
+  ways
+}
+
+// Each shorter length has to have been searched first.
+fn Search.bridges_of(edit self, length: Size) -> List<Bridge> {
+  claim if succeeds {
+    every bridge in result { is_within_spares(bridge.ways, @layout.kinds) }
+  }
+
+  back_length = length / 2
+  front_length = length - back_length
+  if front_length == @stubs.size { @grow() }
+
+  var backs_by_tip = Map<End, List<Size>>()
+  for index, back in @stubs[back_length] { backs_by_tip.get_or_insert(back.tip, []).push(index) }
+
+  var bridges = List<Bridge>(), seen = Set<(Size, Size, List<Size>)>()
+  for front in @stubs[front_length] {
+    for index in backs_by_tip.get(front.tip.mate()) else continue {
+      spend(edit @effort)
+      back = @stubs[back_length][index]
+      if front.root >= back.root { continue }  // It's also found from its other end.
+
+      back_ways = @ways_of(back, back_length).reversed().map(way => way.reversed())
+      ways = @ways_of(front, front_length) + back_ways
+      handful = (front.root, back.root, ways.map(way => way.kind).sorted())
+      if seen.has(handful) or not are_spare(ways, @layout.kinds) { continue }
+
+      bridge = Bridge { start: @open[front.root], ways, finish: @open[back.root] }
+      if crosses_itself(@layout, bridge) { continue }
+      seen.add(handful)
+      bridges.push(bridge)
+    }
+  }
+
+  bridges
+}
+
+// Adds every stub that's one piece longer than the longest so far.
+fn Search.grow(edit self) {
+  length = @stubs.size - 1
+  var longer = List<Stub>()
+  for parent, stub in @stubs[length] {
+    used = @ways_of(stub, length)
+    for index, way in @choices {
+      if not way.fits(stub.tip) { continue }
+      if used.count(each => each.kind == way.kind) >= @layout.kinds[way.kind].spare { continue }
+      spend(edit @effort)
+      if @floor.piece_under(Footprint.of(@layout, way.piece_at(stub.tip))) is none {
+        longer.push(Stub { tip: way.exit_from(stub.tip), root: stub.root, parent, way: index })
+      }
+    }
+  }
+
+  @stubs.push(longer)
+}
+
+// The stub's pieces, from its root to its tip.
+fn Search.ways_of(self, stub: Stub, length: Size) -> List<Way> {
+  var ways = List<Way>(), last = stub
+  for shorter in reverse 0..length {
+    ways.push(@choices[last.way])
+    last = @stubs[shorter][last.parent]
+  }
+
+  ways.reverse()
+  ways
+}
+
+fn spend(edit effort: Int) {
+  if effort == 0 { fail OutOfEffort {} }
+  effort -= 1
+}
+
+fn crosses_itself(layout: Layout, bridge: Bridge) -> Bool {
+  footprints = bridge.pieces().map(piece => Footprint.of(layout, piece))
+  for index, footprint in footprints {
+    if footprints[..index].any(earlier => earlier.overlaps(footprint)) { return true }
+  }
+
+  false
+}
