@@ -30,6 +30,10 @@ pub fn Bridge.pieces(self) -> List<Piece> {
 
 pub fn Bridge.count_of(self, kind: Int) -> Size { @ways.count(way => way.kind == kind) }
 
+pub fn Bridge.shares_an_end(self, other: Bridge) -> Bool {
+  [@start, @finish].any(end => end == other.start or end == other.finish)
+}
+
 // Each switch leaves a new open end, so it counts against a bridge more than its length does.
 pub fn Bridge.cost(self, kinds: [Kind]) -> (Int, Int) {
   (@ways.count(way => kinds[way.kind].is_switch()), @ways.size)

@@ -1,26 +1,35 @@
 // Notices track that lies on other track. Each piece is stood in for by a row of discs that fit
 // just inside it. So pieces that are butted together or side by side never count as overlapping,
 // and nor may two that only graze each other.
+import ./geometry { Shape }
 import ./layout { Layout }
-import ./outline { Spot, length_of, mm }
+import ./outline { Bounds, Spot, length_of, mm }
 import ./pieces { Piece }
 
 data Disc { x: F64, y: F64, radius: F64 }
 
-// The floor that a piece covers.
-pub type Footprint { discs: List<Disc> }
+// The floor that some track covers.
+pub type Footprint { discs: List<Disc>, bounds: Bounds }
 
-pub fn Footprint.of(layout: Layout, piece: Piece) -> Footprint {
-  var discs = List<Disc>()
-  for shape in piece.shapes(layout.kinds) {
-    var room = min(mm(layout.width), length_of(shape)) / 2.0
-    if shape is :curve(radius, _) { room = min(room, mm(radius) / 2.0) }
-    for spot in Spot.of(piece.origin).spread(shape, room, inset: room) {
-      discs.push(Disc { x: spot.x, y: spot.y, radius: 0.9 * room })
-    }
+pub fn Footprint.of(layout: Layout, piece: Piece) -> Footprint { Footprint.of_all(layout, [piece]) }
+
+pub fn Footprint.of_all(layout: Layout, pieces: [Piece]) -> Footprint {
+  var footprint = Footprint { discs: [], bounds: Bounds {} }
+  for piece in pieces {
+    start = Spot.of(piece.origin)
+    for shape in piece.shapes(layout.kinds) { footprint.cover(start, shape, mm(layout.width)) }
   }
 
-  Footprint { discs }
+  footprint
+}
+
+fn Footprint.cover(edit self, start: Spot, shape: Shape, width: F64) {
+  var room = min(width, length_of(shape)) / 2.0
+  if shape is :curve(radius, _) { room = min(room, mm(radius) / 2.0) }
+  for spot in start.spread(shape, room, inset: room) {
+    @discs.push(Disc { x: spot.x, y: spot.y, radius: 0.9 * room })
+    @bounds.include(spot.x, spot.y, room)
+  }
 }
 
 fn Disc.overlaps(self, other: Disc) -> Bool {
@@ -28,7 +37,8 @@ fn Disc.overlaps(self, other: Disc) -> Bool {
 }
 
 pub fn Footprint.overlaps(self, other: Footprint) -> Bool {
-  @discs.any(disc => other.discs.any(each => disc.overlaps(each)))
+  @bounds.overlaps(other.bounds)
+    and @discs.any(disc => other.discs.any(each => disc.overlaps(each)))
 }
 
 // The laid track's discs, each with its piece's index, by the square of floor that it's centered

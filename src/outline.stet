@@ -36,6 +36,26 @@ pub fn Spot.spread(self, shape: Shape, spacing: F64, inset: F64 = 0.0) -> List<S
   List.filled_by(steps + 1, step => @along(shape, inset + span * F64(step) / F64(steps)))
 }
 
+// An upright rectangle. By default it's empty.
+pub data Bounds {
+  west: F64 = F64.infinity(),
+  east: F64 = -F64.infinity(),
+  south: F64 = F64.infinity(),
+  north: F64 = -F64.infinity(),
+}
+
+// Grows to hold all that's within the margin of a point.
+pub fn Bounds.include(edit self, x: F64, y: F64, margin: F64) {
+  @west = min(@west, x - margin)
+  @east = max(@east, x + margin)
+  @south = min(@south, y - margin)
+  @north = max(@north, y + margin)
+}
+
+pub fn Bounds.overlaps(self, other: Bounds) -> Bool {
+  @west < other.east and other.west < @east and @south < other.north and other.south < @north
+}
+
 pub fn length_of(shape: Shape) -> F64 {
   match shape {
     :straight(length) => mm(length)

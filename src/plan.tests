@@ -1,0 +1,76 @@
+import ./floor { Floor }
+import ./samples { wooden_layout }
+import ./search { find_bridges }
+import ./survey { Survey }
+
+fn candidates_for(layout: Layout) -> List<Bridge> {
+  find_bridges(layout, Floor.of(layout), Survey.of(layout.ends()).open, 4).bridges
+}
+
+fn plan_in(lines: Str, effort: Size = usual_effort) -> (List<Text>, Bool) {
+  layout = wooden_layout(lines)
+  plan = choose(layout, candidates_for(layout), effort)
+  names = plan.bridges.map(bridge => bridge.ways.map(way => layout.kinds[way.kind].name).join(" "))
+  (names, plan.is_best)
+}
+
+test "two gaps don't share one spare" {
+  two_gaps = "lay 4*E:left; skip D; lay 4*E:left"
+  expect plan_in("{two_gaps}; spare D") == (["D"], true)
+  expect plan_in("{two_gaps}; spare D 2*A1") == (["D", "A1 A1"], true)
+  expect plan_in(two_gaps) == ([], true)
+}
+
+test "the first gap gives up a piece that only the second can use" {
+  lines = "lay A; skip D; lay A; skip A1; lay A; piece T straight 72; spare 2*A1 3*T"
+  expect plan_in(lines) == (["T T T", "A1"], true)
+  expect plan_in(lines, 0) == (["A1 A1"], false)
+}
+
+test "a switch is only used where plain pieces won't do" {
+  gap = "lay A; skip A; lay A; piece T straight 72"
+  expect plan_in("{gap}; spare L 2*T").0 == ["T T"]
+  expect plan_in("{gap}; spare L T").0 == ["L"]
+}
+
+test "two bridges don't cross" {
+  eight = "piece R straight 404; skip R; lay 6*E:left; skip R; lay 6*E:right; spare 2*R"
+  expect candidates_for(wooden_layout(eight)).size == 2 and plan_in(eight).0 == ["R"]
+}
+
+// The fewest pieces that fill the most holes, by trying every way to fill each.
+fn best_filling(holes: [Quarters], long: Int, medium: Int, short: Int) -> (Int, Int) {
+  hole = holes.first() else return (0, 0)
+  var best = best_filling(holes[1..], long, medium, short)
+  for longs in 0..=long {
+    for mediums in 0..=medium {
+      shorts = hole - 4 * longs - 2 * mediums
+      if not (0 <= shorts <= short) { continue }
+      (unfilled, pieces) = best_filling(holes[1..], long - longs, medium - mediums, short - shorts)
+      filling = (unfilled - 1, pieces + longs + mediums + shorts)
+      if filling < best { best = filling }
+    }
+  }
+
+  best
+}
+
+type Quarters = Int where 1 <= it <= 4
+type Holes = List<Quarters> where it.size <= 4
+type Few = Int where 0 <= it <= 4
+
+test "fills the most holes with the fewest pieces" (
+  holes: Holes,
+  long: Few,
+  medium: Few,
+  short: Few,
+) {
+  track = holes.map(hole => "; skip {hole}*A2; lay A").join("")
+  layout = wooden_layout("lay A{track}; spare {long}*D {medium}*A1 {short}*A2")
+  plan = choose(layout, candidates_for(layout))
+  built = plan.applied_to(layout)
+  expect plan.is_best
+  expect (-plan.bridges.size, built.pieces.size - layout.pieces.size)
+    == best_filling(holes, long, medium, short)
+  expect Survey.of(built.ends()).open.size == 2 + 2 * (holes.size - plan.bridges.size)
+}
