@@ -2,16 +2,25 @@
 import cli
 import io
 import system
+import ./advice { Advice }
 import ./floor { Floor }
 import ./layout { Layout }
 import ./reader
 import ./report
 import ./survey { Survey }
 
-// Checks whether a layout of toy track closes exactly.
-data Options { file: cli.File? }
+// Checks whether a layout of toy track closes exactly, and bridges its gaps with spare pieces.
+data Options {
+  file: cli.File?,        // the layout, or else it's read from standard input
+  max_pieces: Count = 8,  // the most pieces in one bridge
+  ways: Count = 3,        // how many bridges to show for each pair of ends
+}
 
-Options is cli.Cli { file as "FILE" }
+type Count = Size where it >= 1, "has to be at least 1"
+
+Options is cli.Cli {
+  file as "FILE", max_pieces as "-n --max-pieces N", ways as "-w --ways N"
+}
 
 table Outcome | exit_code: u8 {
   closed      | 0
@@ -43,7 +52,11 @@ fn run(options: Options) -> Outcome {
   survey = Survey.of(layout.ends())
   floor = Floor.of(layout)
   print(report.findings(layout, survey) + report.overlaps(floor.overlaps(layout)))
-  if survey.open.is_empty() { :closed } else { :open }
+  if survey.open.is_empty() { return :closed }
+
+  advice = Advice.of(layout, floor, survey.open, options.max_pieces, options.ways)
+  print(report.suggestions(layout, advice))
+  :open
 }
 
 fn main() -> u8 {

@@ -25,6 +25,14 @@ test "the exit code says whether the layout closes" with scenarios {
   })
 }
 
+test "the options limit the search" with scenarios {
+  with_tool(() => {
+    expect run_command("oval").stdout.contains("from 1a lay A1 2*A2")
+    expect run_command("oval -n 2").stdout.contains("The spares make no bridge of up to 2 pieces.")
+    expect run_command("oval -n 0").exit_code == 2 and run_command("oval -w 0").exit_code == 2
+  })
+}
+
 test "a layout that crosses itself can still close" with scenarios {
   with_tool(() => {
     eight = run_command("", input: wooden + "piece R straight 404\nlay R 6*E:left R 6*E:right")

@@ -9,7 +9,7 @@ pub data Mistake { line_number: Int, message: Text }
 // A mistake whose line isn't known yet.
 type Problem { message: Text }
 
-const max_repeats = 1000
+pub const max_repeats = 1000
 
 // The tip is the end that the next piece is laid against.
 type Reader { layout: Layout, tip: End }
@@ -36,9 +36,12 @@ fn Reader.read_line(edit self, line: [Str]) {
     "piece" => @define(read_kind(edit words))
     "width" => @layout.width = read_width(edit words)
     "spare" => for word in words.all_left("pieces, such as 4*A") { @add_spares(word) }
-    "lay" => for word in words.all_left("pieces, such as A 4*E:left") { @follow(word, true) }
-    "skip" => for word in words.all_left("pieces, such as A 4*E:left") { @follow(word, false) }
-    "from" => @tip = @find_end(words.next("an end, such as 3c"))
+    "lay" => @follow_all(edit words, is_laid: true)
+    "skip" => @follow_all(edit words, is_laid: false)
+    "from" => {
+      @tip = @find_end(words.next("an end, such as 3c"))
+      if words.accept("lay") { @follow_all(edit words, is_laid: true) }
+    }
     other => fail expected("piece, width, spare, lay, skip or from", other)
   }
 
@@ -57,6 +60,10 @@ fn Reader.add_spares(edit self, word: Str) {
   (count, name) = split_count(word)
   index = @find_kind(name)
   @layout.kinds[index].spare += count
+}
+
+fn Reader.follow_all(edit self, edit words: Words, is_laid: Bool) {
+  for word in words.all_left("pieces, such as A 4*E:left") { @follow(word, is_laid) }
 }
 
 // Moves the tip along the pieces that the word names. Unless they're laid, that leaves a hole.

@@ -1,6 +1,10 @@
 // The text that the command prints. Each section after the first begins with a blank line.
+import ./advice { Advice, Alternatives }
+import ./bridge { Bridge }
 import ./geometry { turned }
 import ./layout { Layout, PieceEnd }
+import ./plan { Plan }
+import ./reader { max_repeats }
 import ./survey { Pair, Survey }
 import ./wording { compass, exact, millimeters }
 
@@ -14,7 +18,7 @@ pub fn findings(layout: Layout, survey: Survey) -> Text {
     "The layout doesn't close"
   }
 
-  pieces = layout.pieces.size.with_noun("piece", "pieces")
+  pieces = piece_count(layout.pieces.size)
   joints = survey.joints.size.with_noun("joint", "joints")
   open = survey.open.size.with_noun("open end", "open ends")
 
@@ -29,6 +33,79 @@ pub fn overlaps(pairs: [(Size, Size)]) -> Text {
   lines = pairs.map(((upper, lower)) => "piece {upper + 1} lies across piece {lower + 1}")
   section("Overlaps", lines)
 }
+
+pub fn suggestions(layout: Layout, advice: Advice) -> Text {
+  var text = ""
+  if advice.complete_up_to < advice.max_pieces {
+    text += "\nThere were too many ways to try, so the search stopped at bridges of "
+      + "{piece_count(advice.complete_up_to)}.\n"
+  }
+
+  if advice.alternatives.is_empty() {
+    return "{text}\nThe spares make no bridge of up to {piece_count(advice.complete_up_to)}.\n"
+  }
+
+  lines = advice.alternatives.flat_map(each => alternative_lines(layout, each))
+  text + section("Bridges, if you build just one", lines) + plan_text(layout, advice.plan)
+}
+
+// The line of a layout file that builds the bridge.
+pub fn bridge_line(layout: Layout, bridge: Bridge) -> Text {
+  words = bridge.ways.map(way => layout.kinds[way.kind].word_for(way))
+  var line = "from {bridge.start.name()} lay"
+  for same in words.chunks_by(word => word[..]) {
+    for run in same.chunks(max_repeats) {
+      line += if run.size == 1 { " {run[0]}" } else { " {run.size}*{run[0]}" }
+    }
+  }
+
+  line
+}
+
+fn alternative_lines(layout: Layout, alternatives: Alternatives) -> List<Text> {
+  first = alternatives.best[0]
+  count = alternatives.count.with_noun("way", "ways")
+  shown = if alternatives.best.size < alternatives.count {
+    ", {alternatives.best.size} shown"
+  } else {
+    ""
+  }
+
+  var lines: List<Text> = ["{first.start.name()} to {first.finish.name()} ({count}{shown})"]
+  for bridge in alternatives.best {
+    switches = bridge.cost(layout.kinds).0
+    note = if switches > 0 { "  # adds {switches.with_noun("switch", "switches")}" } else { "" }
+    lines.push("  {bridge_line(layout, bridge)}{note}")
+  }
+
+  lines
+}
+
+// What's left open is found by surveying the layout afresh, with the plan's pieces in it.
+fn plan_text(layout: Layout, plan: Plan) -> Text {
+  title = if plan.is_best {
+    "Suggestion"
+  } else {
+    "Suggestion (the best of those there was time to try)"
+  }
+
+  lines =
+    plan.bridges.map(bridge => "{bridge_line(layout, bridge)}  # joins {bridge.finish.name()}")
+  built = plan.applied_to(layout)
+  survey = Survey.of(built.ends())
+  outcome = if survey.open.is_empty() {
+    "closes the layout exactly"
+  } else {
+    "leaves {survey.open.size.with_noun("open end", "open ends")}"
+  }
+
+  section(title, lines)
+    + "  That takes {piece_count(built.pieces.size - layout.pieces.size)}, and {outcome}.\n"
+    + section("Ends still open", survey.open.map(end => open_end_line(built, end)))
+    + section("Gaps that remain", survey.gaps().flat_map(gap => gap_lines(gap)))
+}
+
+fn piece_count(count: Int) -> Text { count.with_noun("piece", "pieces") }
 
 // A section with no lines is left out.
 fn section(title: Str, lines: [Text]) -> Text {

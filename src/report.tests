@@ -1,3 +1,4 @@
+import ./floor { Floor }
 import ./samples { wooden_layout }
 
 fn findings_in(lines: Str) -> Text {
@@ -43,4 +44,92 @@ test "ends in the same place don't join if they're out of line or don't fit" {
   expect findings_in(pegs).contains("5b to 6a: in the same place, a peg doesn't fit a peg\n")
   teardrop = "piece R straight 202; lay R 6*E:left R"
   expect findings_in(teardrop).ends_with("1a to 8b: in the same place, 90° out of line\n")
+}
+
+fn advice_for(layout: Layout, max_pieces: Size = 8) -> Advice {
+  Advice.of(layout, Floor.of(layout), Survey.of(layout.ends()).open, max_pieces, 2)
+}
+
+fn suggestions_for(lines: Str) -> Text {
+  layout = wooden_layout(lines)
+  suggestions(layout, advice_for(layout))
+}
+
+test "the best few bridges are listed, and then one is suggested" {
+  expect suggestions_for("lay 4*E:left D 4*E:left; spare D 2*A1 4*A2") == """
+
+    Bridges, if you build just one:
+      1a to 9b (4 ways, 2 shown)
+        from 1a lay D
+        from 1a lay 2*A1
+
+    Suggestion:
+      from 1a lay D  # joins 9b
+      That takes 1 piece, and closes the layout exactly.
+
+    """
+}
+
+test "what a suggestion leaves open is reported, with its own switch's branch" {
+  expect suggestions_for("lay 4*E:left; skip A; lay 4*E:left; spare L").ends_with("""
+    Suggestion:
+      from 1a lay L:ba  # joins 8b
+      That takes 1 piece, and leaves 3 open ends.
+
+    Ends still open:
+      4b: peg of E at (0, 404), facing west
+      5a: socket of E at (-144, 404), facing east
+      9c: peg of L at (-1.16, 59.16), facing northeast
+
+    Gaps that remain:
+      4b to 5a: 144 mm apart
+        exactly -144 mm east and 0 mm north
+      4b to 9c: 344.84 mm apart, 45° out of line, a peg doesn't fit a peg
+        exactly 101√2 - 144 mm east and -202 - 101√2 mm north
+
+    """)
+}
+
+test "a search that was cut short doesn't claim more than it tried" {
+  layout = wooden_layout("lay A")
+  expect suggestions(layout, Advice { ..advice_for(layout), complete_up_to: 5 }) == """
+
+    There were too many ways to try, so the search stopped at bridges of 5 pieces.
+
+    The spares make no bridge of up to 5 pieces.
+
+    """
+}
+
+table Word | text: Str {
+  straight | "A"
+  left     | "E:left"
+  right    | "E:right"
+  clips    | "C:right"
+  adapter  | "X"
+  facing   | "F:ac:flipped"
+  trailing | "M:ca"
+}
+
+type Hole = List<Word> where 1 <= it.size <= 4
+
+test "each printed bridge joins its ends when it's added to the file" (hole: Hole) {
+  words = hole.map(word => word.text)
+  lines = """
+    piece C curve 202 left flips ends clip clip
+    piece X straight 144 ends socket clip
+    piece F switch straight 144 curve 202 left flips
+    lay A; skip {words.join(" ")}; lay A
+    spare 2*X A E {words.map(word => word.cut(':').0).join(" ")}
+    """
+  layout = wooden_layout(lines)
+  for bridge in advice_for(layout, 4).alternatives.flat_map(each => each.best) {
+    built = wooden_layout("{lines}; {bridge_line(layout, bridge)}")
+    open = Survey.of(built.ends()).open
+    expect not open.has(bridge.start) and not open.has(bridge.finish)
+    expect open.size == 2 + bridge.cost(layout.kinds).0
+    for index, kind in layout.kinds {
+      expect built.pieces[2..].count(piece => piece.kind == index) <= kind.spare
+    }
+  }
 }

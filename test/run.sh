@@ -25,6 +25,7 @@ expect_text out 'The layout closes exactly'
 printf 'piece E curve 202 left\nlay 7*E:left\nspare E\n' > arc
 expect_exit 1 "$PROGRAM" arc
 expect_text out '1a to 7b: 154.6 mm apart, 45° out of line'
+expect_text out 'That takes 1 piece, and closes the layout exactly.'
 
 expect_exit 2 "$PROGRAM" missing
 expect_text err 'no such file or folder'
