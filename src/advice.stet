@@ -12,23 +12,26 @@ pub data Advice {
   // Each bridge here is a suggestion on its own. Two of them may need the same spare.
   alternatives: List<Alternatives>,
   plan: Plan,
-  max_pieces: Size,
-  complete_up_to: Size,
+  max_pieces: Int,
+  complete_up_to: Int,
 }
 
 pub fn Advice.of(
   layout: Layout,
   floor: Floor,
   open: [PieceEnd],
-  max_pieces: Size,
-  max_ways: Size,
+  max_pieces: Int,
+  max_ways: Int,
 ) -> Advice {
   found = find_bridges(layout, floor, open, max_pieces)
 
   var alternatives = List<Alternatives>()
   for _, bridges in found.bridges.group_by(bridge => (bridge.start, bridge.finish)) {
     ranked = bridges.sorted_by(bridge => bridge.cost(layout.kinds))
-    alternatives.push(Alternatives { best: ranked.first_items(max_ways), count: ranked.size })
+    alternatives.push(Alternatives {
+      best: ranked.first_items(min(max_ways, ranked.size)),
+      count: ranked.size,
+    })
   }
 
   Advice {

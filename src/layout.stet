@@ -17,11 +17,14 @@ pub fn PieceEnd.name(self) -> Text { "{@piece + 1}{end_letter(@index)}" }
 // Every end of every piece, in the order that the pieces were laid.
 pub fn Layout.ends(self) -> List<PieceEnd> {
   var ends = List<PieceEnd>()
-  for number, piece in @pieces {
-    for index, end in piece.ends(@kinds) { ends.push(PieceEnd { piece: number, index, end }) }
-  }
-
+  for position, piece in @pieces { ends.append(@ends_of(piece, position)) }
   ends
+}
+
+// The ends of a piece that has, or would have, this position among the pieces.
+pub fn Layout.ends_of(self, piece: Piece, position: Size) -> List<PieceEnd> {
+  ends = piece.ends(@kinds)
+  List.filled_by(ends.size, index => PieceEnd { piece: position, index, end: ends[index] })
 }
 
 // Lays a piece against the tip, and returns the new tip.

@@ -7,6 +7,8 @@ import ./floor { Floor }
 import ./layout { Layout }
 import ./reader
 import ./report
+import ./scene { Overlay, laid_track }
+import ./sketch
 import ./survey { Survey }
 
 // Checks whether a layout of toy track closes exactly, and bridges its gaps with spare pieces.
@@ -14,9 +16,10 @@ data Options {
   file: cli.File?,        // the layout, or else it's read from standard input
   max_pieces: Count = 8,  // the most pieces in one bridge
   ways: Count = 3,        // how many bridges to show for each pair of ends
+  no_sketch: Bool,        // don't draw in the terminal
 }
 
-type Count = Size where it >= 1, "has to be at least 1"
+type Count = Int where it >= 1
 
 Options is cli.Cli {
   file as "FILE", max_pieces as "-n --max-pieces N", ways as "-w --ways N"
@@ -52,11 +55,14 @@ fn run(options: Options) -> Outcome {
   survey = Survey.of(layout.ends())
   floor = Floor.of(layout)
   print(report.findings(layout, survey) + report.overlaps(floor.overlaps(layout)))
-  if survey.open.is_empty() { return :closed }
 
   advice = Advice.of(layout, floor, survey.open, options.max_pieces, options.ways)
-  print(report.suggestions(layout, advice))
-  :open
+  if not survey.open.is_empty() { print(report.suggestions(layout, advice)) }
+  if not options.no_sketch {
+    print(sketch.draw(laid_track(layout), Overlay.of(layout, survey.open, advice.plan.bridges)))
+  }
+
+  if survey.open.is_empty() { :closed } else { :open }
 }
 
 fn main() -> u8 {

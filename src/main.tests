@@ -33,6 +33,13 @@ test "the options limit the search" with scenarios {
   })
 }
 
+test "the sketch can be left out" with scenarios {
+  with_tool(() => {
+    expect run_command("oval").stdout.ends_with("The suggested pieces are drawn as #.\n")
+    expect run_command("oval --no-sketch").stdout.ends_with("closes the layout exactly.\n")
+  })
+}
+
 test "a layout that crosses itself can still close" with scenarios {
   with_tool(() => {
     eight = run_command("", input: wooden + "piece R straight 404\nlay R 6*E:left R 6*E:right")

@@ -14,7 +14,7 @@ pub data Found {
   bridges: List<Bridge>,
   // No bridge of this many pieces or fewer was missed. It's less than was asked for if the search
   // ran out of effort.
-  complete_up_to: Size,
+  complete_up_to: Int,
 }
 
 // `root` indexes the open ends, `parent` the stubs that are one piece shorter, and `way` the
@@ -36,7 +36,7 @@ pub fn find_bridges(
   layout: Layout,
   floor: Floor,
   open: [PieceEnd],
-  max_pieces: Size,
+  max_pieces: Int,
   effort: Size = usual_effort,
 ) -> Found {
   claim every bridge in result.bridges { is_within_spares(bridge.ways, layout.kinds) }

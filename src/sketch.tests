@@ -1,0 +1,36 @@
+import ./advice { Advice }
+import ./floor { Floor }
+import ./samples { wooden_layout }
+import ./scene { laid_track }
+import ./survey { Survey }
+import ./geometry
+
+fn sketch_of(lines: Str) -> Text {
+  layout = wooden_layout(lines)
+  open = Survey.of(layout.ends()).open
+  plan = Advice.of(layout, Floor.of(layout), open, 4, 1).plan
+  draw(laid_track(layout), Overlay.of(layout, open, plan.bridges))
+}
+
+test "laid track is dotted, suggested track is marked, and ends are labeled" {
+  expect sketch_of("lay A; skip D; lay A; spare D") == """
+
+         1a                1b                         2a                2b
+          ⠉⠉⠉⠉⠉⠉⠉⠉⠉⠉⠉⠉⠉⠉⠉⠉⠉⠉############################⠉⠉⠉⠉⠉⠉⠉⠉⠉⠉⠉⠉⠉⠉⠉⠉⠉⠉
+
+    The suggested pieces are drawn as #.
+
+    """
+}
+
+test "north is up" {
+  rows = sketch_of("lay A 2*E:left").trim().lines()
+  expect rows[0].contains("3b") and rows[rows.size - 2].contains("1a")
+}
+
+test "any track fits in 80 columns" (length: geometry.Length, turns: List<Bool>) {
+  mm = "{length / 1000}.{(length % 1000).zero_pad(3)}"
+  words = turns.map(is_left => if is_left { "C:left" } else { "C:right" }).join(" ")
+  lines = sketch_of("piece S straight {mm}; piece C curve {mm} left flips; lay S {words}").lines()
+  expect lines.size <= 23 and lines.all(line => line.char_count() < 80)
+}
