@@ -1,10 +1,11 @@
-// toytrack [FILE]
+// The command: it reads a layout, prints what it finds, and may save a picture.
 import cli
 import io
 import system
 import ./advice { Advice }
 import ./floor { Floor }
 import ./layout { Layout }
+import ./picture
 import ./reader
 import ./report
 import ./scene { Overlay, laid_track }
@@ -16,13 +17,14 @@ data Options {
   file: cli.File?,        // the layout, or else it's read from standard input
   max_pieces: Count = 8,  // the most pieces in one bridge
   ways: Count = 3,        // how many bridges to show for each pair of ends
+  svg: cli.File?,         // save a picture of the layout and of each bridge
   no_sketch: Bool,        // don't draw in the terminal
 }
 
 type Count = Int where it >= 1
 
 Options is cli.Cli {
-  file as "FILE", max_pieces as "-n --max-pieces N", ways as "-w --ways N"
+  file as "FILE", max_pieces as "-n --max-pieces N", ways as "-w --ways N", svg as "--svg FILE"
 }
 
 table Outcome | exit_code: u8 {
@@ -51,6 +53,11 @@ fn print(text: Str) {
 }
 
 fn run(options: Options) -> Outcome {
+  if options.file is some(input) and options.svg is some(output) {
+    is_input = io.is_same_file(input.path(), output.path()) catch e { fail bad_input("{e}") }
+    if is_input { fail bad_input("--svg would overwrite the layout") }
+  }
+
   layout = read_layout(options.file)
   survey = Survey.of(layout.ends())
   floor = Floor.of(layout)
@@ -60,6 +67,12 @@ fn run(options: Options) -> Outcome {
   if not survey.open.is_empty() { print(report.suggestions(layout, advice)) }
   if not options.no_sketch {
     print(sketch.draw(laid_track(layout), Overlay.of(layout, survey.open, advice.plan.bridges)))
+  }
+
+  if options.svg is some(file) {
+    io.save(file.path(), picture.draw(layout, survey.open, advice)) catch e {
+      fail Failure { outcome: :lost_output, message: "the picture wasn't saved: {e}" }
+    }
   }
 
   if survey.open.is_empty() { :closed } else { :open }

@@ -1,5 +1,5 @@
 // These tests run the real main on a simulated machine.
-import server/scenarios { CommandResult, run_command, start_command, write_file }
+import server/scenarios { CommandResult, read_file, run_command, start_command, write_file }
 import ./samples { wooden }
 
 // Runs a test's commands on a machine that has a closed layout, and one that lacks a straight.
@@ -37,6 +37,18 @@ test "the sketch can be left out" with scenarios {
   with_tool(() => {
     expect run_command("oval").stdout.ends_with("The suggested pieces are drawn as #.\n")
     expect run_command("oval --no-sketch").stdout.ends_with("closes the layout exactly.\n")
+  })
+}
+
+test "the picture is saved, but never over the layout" with scenarios {
+  with_tool(() => {
+    expect run_command("oval --svg oval.svg") == run_command("oval")
+    expect read_file("oval.svg") is some(picture) and picture.starts_with("<svg ")
+    expect run_command("oval --svg ./oval") == refusal("--svg would overwrite the layout")
+    expect read_file("oval") is some(layout) and layout.starts_with("piece A")
+
+    lost = run_command("circle --svg no/folder.svg")
+    expect lost.exit_code == 3 and lost.stderr.starts_with("toytrack: the picture wasn't saved")
   })
 }
 
