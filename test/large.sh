@@ -1,0 +1,43 @@
+#!/bin/sh
+# Runs the built program, $PROGRAM, on layouts and searches far beyond any playroom's.
+set -e
+
+cat > wooden <<'END'
+piece A straight 144
+piece A1 straight 108
+piece A2 straight 54
+piece D straight 216
+piece E curve 202 left flips
+piece E1 curve 110 left flips
+piece L switch straight 144 curve 202 left
+END
+
+# Checks the layout that's on standard input. The first argument is the exit code to expect.
+check() {
+  expected_code=$1
+  shift
+  code=0
+  cat wooden - | "$PROGRAM" --svg picture.svg "$@" > out || code=$?
+  [ "$code" = "$expected_code" ] || { echo "expected exit code $expected_code, got $code"; exit 1; }
+}
+
+expect_text() {
+  grep -qF -- "$1" out || { echo "expected '$1' in: $(head -n 20 out)"; exit 1; }
+}
+
+# One micrometer is noticed after 14 kilometers.
+side() { yes 'lay 1000*A' | head -n 50; echo 'lay 4*E:left'; }
+{ side; side; } | check 0
+expect_text 'closes exactly: 100,008 pieces'
+{ echo 'piece T straight 0.001'; side; echo 'lay T'; side; } | check 1
+expect_text '1a to 100009b: 0.001 mm apart'
+
+# A thousand gaps share too few spares.
+{ yes 'lay A;skip D' | head -n 1001 | tr ';' '\n'; echo 'spare 600*D 201*A1'; } | check 1
+expect_text 'That takes 800 pieces, and leaves 602 open ends.'
+[ "$(wc -c < picture.svg)" -lt 30000000 ]
+
+# A search that could never finish stops, says so, and keeps what it found.
+printf 'lay 4*E:left 3*D 4*E:left\nspare 20*A 20*A1 20*A2 20*D 20*E 20*E1 4*L\n' | check 1 -n 100
+expect_text 'There were too many ways to try'
+expect_text 'That takes 3 pieces, and closes the layout exactly.'
