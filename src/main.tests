@@ -36,7 +36,7 @@ test "the options limit the search" with scenarios {
 test "the sketch can be left out" with scenarios {
   with_tool(() => {
     expect run_command("oval").stdout.ends_with("The suggested pieces are drawn as #.\n")
-    expect run_command("oval --no-sketch").stdout.ends_with("closes the layout exactly.\n")
+    expect run_command("oval --no-sketch").stdout.ends_with("Still spare after that: nothing\n")
   })
 }
 

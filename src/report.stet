@@ -54,9 +54,7 @@ pub fn bridge_line(layout: Layout, bridge: Bridge) -> Text {
   words = bridge.ways.map(way => layout.kinds[way.kind].word_for(way))
   var line = "from {bridge.start.name()} lay"
   for same in words.chunks_by(word => word[..]) {
-    for run in same.chunks(max_repeats) {
-      line += if run.size == 1 { " {run[0]}" } else { " {run.size}*{run[0]}" }
-    }
+    for run in same.chunks(max_repeats) { line += " {counted(run.size, run[0])}" }
   }
 
   line
@@ -101,8 +99,18 @@ fn plan_text(layout: Layout, plan: Plan) -> Text {
 
   section(title, lines)
     + "  That takes {piece_count(built.pieces.size - layout.pieces.size)}, and {outcome}.\n"
+    + "  Still spare after that: {spares_text(built)}\n"
     + section("Ends still open", survey.open.map(end => open_end_line(built, end)))
     + section("Gaps that remain", survey.gaps().flat_map(gap => gap_lines(gap)))
+}
+
+fn spares_text(layout: Layout) -> Text {
+  spares = layout.kinds.filter(kind => kind.spare > 0).map(kind => counted(kind.spare, kind.name))
+  if spares.is_empty() { "nothing" } else { spares.join(" ") }
+}
+
+fn counted(count: Int, word: Str) -> Text {
+  if count == 1 { word } else { "{count}*{word}" }
 }
 
 fn piece_count(count: Int) -> Text { count.with_noun("piece", "pieces") }

@@ -66,6 +66,7 @@ test "the best few bridges are listed, and then one is suggested" {
     Suggestion:
       from 1a lay D  # joins 9b
       That takes 1 piece, and closes the layout exactly.
+      Still spare after that: 2*A1 4*A2
 
     """
 }
@@ -75,6 +76,7 @@ test "what a suggestion leaves open is reported, with its own switch's branch" {
     Suggestion:
       from 1a lay L:ba  # joins 8b
       That takes 1 piece, and leaves 3 open ends.
+      Still spare after that: nothing
 
     Ends still open:
       4b: peg of E at (0, 404), facing west
