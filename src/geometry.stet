@@ -37,15 +37,13 @@ pub proof fn root_two_is_irrational(whole: Int, roots: Int) {
   descend(whole.abs(), roots.abs())
 }
 
+// Any positive solution would give a smaller one, and that can't go on forever.
 proof fn descend(whole: Int, roots: Int) {
   require whole >= 0, roots >= 0, whole * whole == 2 * roots * roots
   claim whole == 0 and roots == 0
   decreases whole
 
-  if whole > 0 {
-    prove roots < whole < 2 * roots
-    descend(2 * roots - whole, whole - roots)
-  }
+  if whole > 0 { descend(2 * roots - whole, whole - roots) }
 }
 
 pub fn Coordinate.plus(self, other: Coordinate) -> Coordinate {

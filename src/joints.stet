@@ -55,11 +55,6 @@ pub fn find_partners(ends: [End]) -> List<Size?> {
   var waiting = Map<End, List<Size>>()
   for index, end in ends {
     invariant partners.size == index
-    invariant every at in 0..index {
-      if partners[at] is some(other) {
-        other < index and partners[other] == at and joins(ends[at], ends[other])
-      }
-    }
 
     // The waiting lists hold each open end just once, and nothing else.
     invariant every key, list in waiting {

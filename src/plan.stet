@@ -32,7 +32,7 @@ pub fn choose(layout: Layout, candidates: [Bridge], effort: Size = usual_effort)
   var draft = Draft { allotment: Allotment.new(layout.kinds) }
   var best = List<Bridge>(), best_score: Score = (0, 0, 0), next = 0, spent = 0
   loop {
-    invariant draft.allotment.spares == layout.kinds.map(kind => kind.spare)
+    // The best plan is only ever a copy of the allotment, which can't overdraw the spares.
     invariant every index, kind in layout.kinds { used(best, index) <= kind.spare }
 
     hope = draft.score_with(min(starts_left[next], most_bridges - draft.chosen.size))

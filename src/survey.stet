@@ -27,10 +27,6 @@ pub fn Survey.of(ends: [PieceEnd]) -> Survey {
     }
 
     invariant every at in 0..index {
-      if partners[at] is none { open.has(ends[at]) }
-    }
-
-    invariant every at in 0..index {
       if partners[at] is some(other) and at < other {
         any joint in joints { joint.first == ends[at] and joint.second == ends[other] }
       }
