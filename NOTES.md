@@ -13,4 +13,21 @@
 3. Every remaining gap is reported, however small, and a gap never reads as 0 mm unless it is.
 4. A suggestion never uses more pieces than I have spare, even when it bridges several gaps.
 5. A suggested bridge really closes when I lay it.
-6. If I'm told that no bridge of some length exists, there is none.
+6. If I'm told that my spares make no bridge of some length, none would fit on the free floor.
+
+## Other rules
+- Every open end is listed. Its gap is to the nearest other open end, preferring another piece's.
+- Distances are shown to 0.01 mm, or to three digits if they're under 1 mm, beside the exact offset.
+- A piece whose connector doesn't fit is still laid, and the misfit is reported as a gap.
+- Where stacked track offers an end several partners, it joins the one that was laid last.
+- A file that lays no pieces is refused. A picture is never saved over the named layout file.
+- A bridge doesn't overlap laid track, itself, or another bridge in the suggestion, and "no bridge"
+  means none of that kind. Overlap is approximate: pieces that only graze each other may pass.
+- Bridges between the same ends count as one way if they use the same pieces in any order.
+- A spare switch may be part of a bridge. Its third end is then reported as open.
+- The suggestion builds the most bridges, then uses the fewest switches, then the fewest pieces. It
+  chooses among the ways that were found, in the one order that was found for each.
+- The search gives up after 4 million tries, and says what length it finished. Choosing the
+  suggestion has a limit too, and the report says when it was reached.
+- The SVG has panels for at most 40 single bridges, and says so if there are more.
+- The terminal sketch leaves out an end's label if there's no room for it.
