@@ -32,3 +32,9 @@ test "a lone open end has no gap, but is still open" {
   survey = survey_of("lay L:ab 4*E:left A 4*E:left")
   expect survey.open.map(end => end.name()) == ["1c"] and survey.gaps().is_empty()
 }
+
+test "a tie goes to the end listed first, however the layout is turned" {
+  // 3c is exactly as far from 1a as from 2b.
+  lines = "skip {each(0..8)}*E:left; lay E:right E:left; skip 2*E:left L:ac; lay L:ab"
+  expect gaps_in(lines) == ["1a-2b", "2b-3a", "2b-3b", "1a-3c"]
+}
