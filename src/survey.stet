@@ -1,4 +1,5 @@
 // Sorts a layout's ends into joints and open ends, and finds the gaps between the open ones.
+import ./distance { lies_nearer }
 import ./joints { find_partners, joins }
 import ./layout { PieceEnd }
 
@@ -41,22 +42,55 @@ pub fn Survey.of(ends: [PieceEnd]) -> Survey {
   Survey { joints, open }
 }
 
+// Whether the end at `first` is nearer than the one at `second` to the end at `index`.
+spec fn is_nearer(open: [PieceEnd], index: Size, first: Size, second: Size) -> Bool {
+  require index < open.size, first < open.size, second < open.size
+
+  lies_nearer(open[index].end.pose.at, open[first].end.pose.at, open[second].end.pose.at)
+}
+
+// The same, but a tie goes to the end that's listed first.
+spec fn is_preferred(open: [PieceEnd], index: Size, first: Size, second: Size) -> Bool {
+  require index < open.size, first < open.size, second < open.size
+
+  if first <= second {
+    not is_nearer(open, index, second, first)
+  } else {
+    is_nearer(open, index, first, second)
+  }
+}
+
+spec fn is_nearest_on_another_piece(open: [PieceEnd], index: Size, nearest: Size) -> Bool {
+  require index < open.size, nearest < open.size
+
+  piece = open[index].piece
+  open[nearest].piece != piece and every at, other in open {
+    if other.piece != piece { is_preferred(open, index, nearest, at) }
+  }
+}
+
 // Pairs each open end with the nearest other one. There's no limit on how near or far that is.
 pub fn Survey.gaps(self) -> List<Pair> {
-  var gaps = Set<Pair>()
-  for index, end in @open {
-    nearest = nearest_other(@open, index) else continue
-    other = @open[nearest]
-    gaps.add(
-      if index < nearest {
-        Pair { first: end, second: other }
-      } else {
-        Pair { first: other, second: end }
+  claim every index in 0..@open.size {
+    every other in 0..@open.size {
+      if is_nearest_on_another_piece(@open, index, other) {
+        result.has(pair_of(@open, index, other))
       }
-    )
+    }
+  }
+
+  var gaps = Set<Pair>()
+  for index in 0..@open.size {
+    nearest = nearest_other(@open, index) else continue
+    gaps.add(pair_of(@open, index, nearest))
   }
 
   gaps.keys()
+}
+
+// The end that's listed first comes first.
+fn pair_of(open: [PieceEnd], one: Size, other: Size) -> Pair {
+  Pair { first: open[min(one, other)], second: open[max(one, other)] }
 }
 
 // A switch's branches end side by side, but that's no gap, so another piece's end is preferred.
