@@ -44,3 +44,73 @@ pub spec fn lies_nearer(from: Point, first: Point, second: Point) -> Bool {
   opaque
   squared_distance(from, second).minus(squared_distance(from, first)).is_positive()
 }
+
+// A distance, kept as its square, which is `whole + roots * √2`.
+pub type Distance { whole: i128, roots: i128 }
+
+pub fn Distance.between(from: Point, to: Point) -> Distance {
+  claim result.measures(from, to)
+
+  Point { x, y } = to.minus(from)
+  wholes = i128(x.whole) * x.whole + i128(y.whole) * y.whole
+  roots = i128(x.roots) * x.roots + i128(y.roots) * y.roots
+  mixed = i128(x.whole) * x.roots + i128(y.whole) * y.roots
+  Distance { whole: wholes + 2 * roots, roots: 2 * mixed }
+}
+
+pub spec fn Distance.measures(self, from: Point, to: Point) -> Bool {
+  squared_distance(from, to) == Number { whole: @whole, roots: @roots }
+}
+
+pub fn Distance.is_shorter_than(self, other: Distance) -> Bool {
+  is_above_zero(other.whole - @whole, other.roots - @roots)
+}
+
+// Squaring the parts could overflow. So this multiplies the number by 1 + √2, which keeps its sign
+// and shrinks parts whose signs differ, until they agree.
+fn is_above_zero(whole: i128, roots: i128) -> Bool {
+  claim result == Number { whole, roots }.is_positive()
+
+  var a = whole, b = roots
+  while (a > 0 and b < 0) or (a < 0 and b > 0) {
+    invariant Number { whole: a, roots: b }.is_positive() == Number { whole, roots }.is_positive()
+
+    (a, b) = (a + b + b, a + b)
+  }
+
+  a > 0 or b > 0
+}
+
+// Points can be ranked by distance, so keeping the nearest so far finds the nearest of all.
+pub proof fn nearness_is_an_order(from: Point, first: Point, middle: Point, last: Point) {
+  claim not (lies_nearer(from, first, last) and lies_nearer(from, last, first))
+  claim if lies_nearer(from, first, last) {
+    lies_nearer(from, first, middle) or lies_nearer(from, middle, last)
+  }
+
+  positive_sum_has_a_positive_term(
+    squared_distance(from, middle).minus(squared_distance(from, first)),
+    squared_distance(from, last).minus(squared_distance(from, middle)),
+  )
+}
+
+// It's plain once each term's parts agree in sign, and scaling gets there as in `is_above_zero`.
+proof fn positive_sum_has_a_positive_term(first: Number, second: Number) {
+  claim if first.plus(second).is_positive() { first.is_positive() or second.is_positive() }
+  decreases first.opposed_size() + second.opposed_size()
+
+  if first.opposed_size() + second.opposed_size() > 0 {
+    prove first.plus(second).scaled() == first.scaled().plus(second.scaled())
+    positive_sum_has_a_positive_term(first.scaled(), second.scaled())
+  }
+}
+
+spec fn Number.scaled(self) -> Number {
+  claim result.is_positive() == @is_positive()
+
+  @times(Number { whole: 1, roots: 1 })
+}
+
+spec fn Number.opposed_size(self) -> Int {
+  if @whole.sign() * @roots.sign() < 0 { @whole.abs() + @roots.abs() } else { 0 }
+}

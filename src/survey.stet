@@ -1,5 +1,5 @@
 // Sorts a layout's ends into joints and open ends, and finds the gaps between the open ones.
-import ./distance { lies_nearer }
+import ./distance { Distance, lies_nearer, nearness_is_an_order }
 import ./joints { find_partners, joins }
 import ./layout { PieceEnd }
 
@@ -81,6 +81,12 @@ pub fn Survey.gaps(self) -> List<Pair> {
 
   var gaps = Set<Pair>()
   for index in 0..@open.size {
+    invariant every done in 0..index {
+      every other in 0..@open.size {
+        if is_nearest_on_another_piece(@open, done, other) { gaps.has(pair_of(@open, done, other)) }
+      }
+    }
+
     nearest = nearest_other(@open, index) else continue
     gaps.add(pair_of(@open, index, nearest))
   }
@@ -95,16 +101,51 @@ fn pair_of(open: [PieceEnd], one: Size, other: Size) -> Pair {
 
 // A switch's branches end side by side, but that's no gap, so another piece's end is preferred.
 fn nearest_other(open: [PieceEnd], index: Size) -> Size? {
-  end = open[index]
-  var nearest: Size? = none, least = (true, F64.infinity())
-  for other_index, other in open {
-    if other_index == index { continue }
-    remoteness = (other.piece == end.piece, end.end.pose.at.mm_to(other.end.pose.at))
-    if remoteness < least {
-      nearest = other_index
-      least = remoteness
+  nearest_where(open, index, at => open[at].piece != open[index].piece)
+    else nearest_where(open, index, _ => true)
+}
+
+// Of the other ends that are candidates, finds the one that's nearest to the end at `index`.
+fn nearest_where(open: [PieceEnd], index: Size, is_candidate: fn(Size) -> Bool) -> Size? {
+  require index < open.size
+  claim if result is some(best) { best < open.size and best != index and is_candidate(best) }
+  claim every at in 0..open.size {
+    if at != index and is_candidate(at) {
+      result is some(best) and is_preferred(open, index, best, at)
     }
   }
 
-  nearest
+  from = open[index].end.pose.at
+  var nearest: (Size, Distance)? = none
+  for at, other in open {
+    invariant if nearest is some((best, least)) {
+      best < at
+        and best != index
+        and is_candidate(best)
+        and least.measures(from, open[best].end.pose.at)
+    }
+
+    invariant every seen in 0..at {
+      if seen != index and is_candidate(seen) {
+        nearest is some((best, _)) and is_preferred(open, index, best, seen)
+      }
+    }
+
+    if at == index or not is_candidate(at) { continue }
+    here = other.end.pose.at
+    distance = Distance.between(from, here)
+    if nearest is some((best, least)) {
+      if not distance.is_shorter_than(least) { continue }
+      prove every seen in 0..at {
+        if is_preferred(open, index, best, seen) { is_preferred(open, index, at, seen) }
+      } by {
+        nearness_is_an_order(from, here, open[seen].end.pose.at, open[best].end.pose.at)
+        nearness_is_an_order(from, open[seen].end.pose.at, here, open[best].end.pose.at)
+      }
+    }
+
+    nearest = (at, distance)
+  }
+
+  nearest?.0
 }
