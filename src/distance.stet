@@ -1,5 +1,5 @@
 // Compares where points are on the floor. Nothing here is rounded, so a tie is a true one.
-import ./geometry { Coordinate, Point }
+import ./geometry { Coordinate, Point, Pose }
 
 // The number `whole + roots * √2`, for claims. Unlike a coordinate's, its parts have no limit.
 spec data Number { whole: Int, roots: Int }
@@ -43,6 +43,21 @@ spec fn squared_distance(from: Point, to: Point) -> Number {
 pub spec fn lies_nearer(from: Point, first: Point, second: Point) -> Bool {
   opaque
   squared_distance(from, second).minus(squared_distance(from, first)).is_positive()
+}
+
+// Whether the point is strictly ahead of the line that's drawn squarely across the pose.
+spec fn lies_ahead(point: Point, pose: Pose) -> Bool {
+  (east, north) = offset(pose.at, point)
+  step = Point {}.moved(pose.heading, 1)
+  east.times(Number.of(step.x)).plus(north.times(Number.of(step.y))).is_positive()
+}
+
+pub spec fn face_each_other(first: Pose, second: Pose) -> Bool {
+  opaque
+
+  claim if result { first.at != second.at }
+
+  lies_ahead(second.at, first) and lies_ahead(first.at, second)
 }
 
 // A distance, kept as its square, which is `whole + roots * √2`.

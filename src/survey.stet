@@ -1,5 +1,5 @@
 // Sorts a layout's ends into joints and open ends, and finds the gaps between the open ones.
-import ./distance { Distance, lies_nearer, nearness_is_an_order }
+import ./distance { Distance, face_each_other, lies_nearer, nearness_is_an_order }
 import ./joints { find_partners, joins }
 import ./layout { PieceEnd }
 
@@ -60,6 +60,15 @@ spec fn is_preferred(open: [PieceEnd], index: Size, first: Size, second: Size) -
   }
 }
 
+spec fn is_nearest_facing(open: [PieceEnd], index: Size, nearest: Size) -> Bool {
+  require index < open.size, nearest < open.size
+
+  pose = open[index].end.pose
+  face_each_other(pose, open[nearest].end.pose) and every at, other in open {
+    if face_each_other(pose, other.end.pose) { is_preferred(open, index, nearest, at) }
+  }
+}
+
 spec fn is_nearest_on_another_piece(open: [PieceEnd], index: Size, nearest: Size) -> Bool {
   require index < open.size, nearest < open.size
 
@@ -71,6 +80,13 @@ spec fn is_nearest_on_another_piece(open: [PieceEnd], index: Size, nearest: Size
 
 // Pairs each open end with the nearest other one. There's no limit on how near or far that is.
 pub fn Survey.gaps(self) -> List<Pair> {
+  // A hole is reported, however many ends lie beside it.
+  claim every index in 0..@open.size {
+    every other in 0..@open.size {
+      if is_nearest_facing(@open, index, other) { result.has(pair_of(@open, index, other)) }
+    }
+  }
+
   claim every index in 0..@open.size {
     every other in 0..@open.size {
       if is_nearest_on_another_piece(@open, index, other) {
