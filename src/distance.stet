@@ -81,6 +81,27 @@ pub fn Distance.is_shorter_than(self, other: Distance) -> Bool {
   is_above_zero(other.whole - @whole, other.roots - @roots)
 }
 
+pub fn faces(first: Pose, second: Pose) -> Bool {
+  claim result == face_each_other(first, second)
+
+  is_ahead(second.at, first) and is_ahead(first.at, second)
+}
+
+fn is_ahead(point: Point, pose: Pose) -> Bool {
+  claim result == lies_ahead(point, pose)
+
+  // Only the sign matters, so a diagonal isn't divided by √2.
+  Point { x, y } = if pose.heading < 4 { point.minus(pose.at) } else { pose.at.minus(point) }
+  forward = match pose.heading % 4 {
+    0 => x
+    1 => x.plus(y)
+    2 => y
+    else => y.minus(x)
+  }
+
+  is_above_zero(forward.whole, forward.roots)
+}
+
 // Squaring the parts could overflow. So this multiplies the number by 1 + √2, which keeps its sign
 // and shrinks parts whose signs differ, until they agree.
 fn is_above_zero(whole: i128, roots: i128) -> Bool {

@@ -1,5 +1,5 @@
 // Sorts a layout's ends into joints and open ends, and finds the gaps between the open ones.
-import ./distance { Distance, face_each_other, lies_nearer, nearness_is_an_order }
+import ./distance { Distance, face_each_other, faces, lies_nearer, nearness_is_an_order }
 import ./joints { find_partners, joins }
 import ./layout { PieceEnd }
 
@@ -78,7 +78,14 @@ spec fn is_nearest_on_another_piece(open: [PieceEnd], index: Size, nearest: Size
   }
 }
 
-// Pairs each open end with the nearest other one. There's no limit on how near or far that is.
+spec fn point_the_same_way(open: [PieceEnd], one: Size, other: Size) -> Bool {
+  require one < open.size, other < open.size
+
+  open[one].end.pose.heading == open[other].end.pose.heading
+}
+
+// Pairs each open end with the nearest one that faces it, and then with its nearest of all. There's
+// no limit on how near or far those are.
 pub fn Survey.gaps(self) -> List<Pair> {
   // A hole is reported, however many ends lie beside it.
   claim every index in 0..@open.size {
@@ -87,24 +94,40 @@ pub fn Survey.gaps(self) -> List<Pair> {
     }
   }
 
+  // So is a strained joint, even if its ends have passed each other.
   claim every index in 0..@open.size {
     every other in 0..@open.size {
       if is_nearest_on_another_piece(@open, index, other) {
-        result.has(pair_of(@open, index, other))
+        point_the_same_way(@open, index, other) or result.has(pair_of(@open, index, other))
       }
     }
   }
 
   var gaps = Set<Pair>()
-  for index in 0..@open.size {
+  for index, end in @open {
     invariant every done in 0..index {
       every other in 0..@open.size {
-        if is_nearest_on_another_piece(@open, done, other) { gaps.has(pair_of(@open, done, other)) }
+        if is_nearest_facing(@open, done, other) { gaps.has(pair_of(@open, done, other)) }
       }
     }
 
+    invariant every done in 0..index {
+      every other in 0..@open.size {
+        if is_nearest_on_another_piece(@open, done, other) {
+          point_the_same_way(@open, done, other) or gaps.has(pair_of(@open, done, other))
+        }
+      }
+    }
+
+    is_facing = @open.map(other => faces(end.end.pose, other.end.pose))
+    facing = nearest_where(@open, index, at => is_facing[at])
+    if facing is some(other) { gaps.add(pair_of(@open, index, other)) }
+
+    // An end that points the same way is most likely on the next track, so it's a last resort.
     nearest = nearest_other(@open, index) else continue
-    gaps.add(pair_of(@open, index, nearest))
+    if facing is none or @open[nearest].end.pose.heading != end.end.pose.heading {
+      gaps.add(pair_of(@open, index, nearest))
+    }
   }
 
   gaps.keys()
