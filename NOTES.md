@@ -1,10 +1,9 @@
 # Notes
 
 ## Open questions about the spec
-- The spec gives no file format, units or connectors. README.md has the ones that were chosen.
-- Is the end of a siding a gap? It's taken to be one, since every remaining gap has to be reported.
-- May track cross other track? The spec doesn't mention heights. A layout may, since it could have
-  an overpass, so that only earns a note. A suggestion has to lie flat on free floor.
+- Should a joint that overshoots be reported even when each of its ends has some other open end
+  that's nearer still? Rule 8 below asks for it, but README.md's rule for gaps doesn't pair them,
+  and that rule is followed. It takes overlapping track, or an overshoot wider than the track.
 
 ## Rules that must always hold
 1. Two ends join only when they're in exactly the same place, face each other, and have connectors
@@ -14,9 +13,13 @@
 4. A suggestion never uses more pieces than I have spare, even when it bridges several gaps.
 5. A suggested bridge really closes when I lay it.
 6. If I'm told that my spares make no bridge of some length, none would fit on the free floor.
+7. If an open end faces others, I'm told its gap to the nearest of them, however many ends lie
+   beside it.
+8. A strained joint's gap is reported, however small, whether it falls short or overshoots.
 
 ## Other rules
-- Every open end is listed. Its gap is to the nearest other open end, preferring another piece's.
+- The end of a siding is an open end.
+- A layout may cross itself, since it could have an overpass, so that only earns a note.
 - Distances are shown to 0.01 mm, or to three digits if they're under 1 mm, beside the exact offset.
 - A piece whose connector doesn't fit is still laid, and the misfit is reported as a gap.
 - Where stacked track offers an end several partners, it joins the one that was laid last.

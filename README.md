@@ -52,12 +52,35 @@ With no file, it reads standard input. It exits with 0 if the layout closes, 1 i
   `L:ba` or `L:ca`, and add `:flipped` to turn over one that `flips`.
 - A length is at most 10,000 mm, a width at least 5 mm, and a count before `*` at most 1,000.
 
+## Which ends make a gap
+
+Every open end is listed. Which of them belong together is a guess, made by this rule:
+
+1. Two open ends face each other when each lies strictly ahead of the line drawn squarely across
+   the other. Nothing is rounded to decide that, and connectors don't matter.
+2. Each open end has a gap to the nearest open end that faces it, on any piece, if there is one.
+3. It also has a gap to its nearest open end, so a loop that overshoots is reported. That's the
+   nearest on another piece, unless no other piece has one. This gap is dropped only if the end has
+   a gap by rule 2, and the two ends point the same way (180° out of line).
+
+Ties go to the end listed first. Gaps are listed in the order of the open ends, rule 2's before rule
+3's, and each pair once, its earlier end first. "Gaps that remain" follows the same rule.
+
+The rule's limit is that it can't know what you meant to build. It may pair ends that you never
+meant to join, such as two sidings. And the two ends of a real hole may not be paired if each has
+some other end nearer: one that faces it, or any at all if the two don't face each other, as when a
+half circle is missing or a loop overshoots. Bridges are searched for between all open ends,
+whichever are paired.
+
 ## What's proved, and what's tested
 
 Proved:
 - Two ends are joined only if their positions are equal, they face each other and their connectors
   fit. No end joins two others, and no two ends that could join are both left open.
 - Every end that's surveyed is in a joint or in the list of open ends.
+- If an open end faces others, it has a gap to the nearest of them. It also has one to the nearest
+  open end on another piece, unless those two point the same way. Facing, distances and ties are
+  decided exactly.
 - Two different pairs of integers never stand for the same coordinate. A step keeps its exact length
   in all eight directions, and backing out of a piece returns to where you came in.
 - No bridge uses more of any piece than is spare, and nor do a suggestion's bridges taken together.
@@ -68,4 +91,6 @@ Only tested:
 - Reading the file, and working out where each piece's ends are (against trigonometry).
 - That the search misses no bridge (against trying every sequence, up to three pieces), and that
   the suggestion is the best one (against trying every choice, for straight track).
-- Pairing open ends into gaps, the report's text, overlaps and the drawings.
+- The rest of the rule for gaps (against a plain model): rule 3 for ends that point the same way or
+  are on one piece, that no other gap is listed, and their order.
+- The report's text, overlaps and the drawings.
