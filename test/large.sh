@@ -32,6 +32,14 @@ expect_text 'closes exactly: 100,008 pieces'
 { echo 'piece T straight 0.001'; side; echo 'lay T'; side; } | check 1
 expect_text '1a to 100009b: 0.001 mm apart'
 
+# Each of 5,000 rows of track has a hole that's wider than the space between the rows.
+awk 'BEGIN {
+  print "piece U curve 25 left 180 flips"
+  for (row = 0; row < 2500; row++)
+    print "lay A\nskip D\nlay A U:left A\nskip D\nlay A U:right"
+}' | check 1
+[ "$(grep -c ': 216 mm apart$' out)" = 5000 ]
+
 # A thousand gaps share too few spares.
 { yes 'lay A;skip D' | head -n 1001 | tr ';' '\n'; echo 'spare 600*D 201*A1'; } | check 1
 expect_text 'That takes 800 pieces, and leaves 602 open ends.'
