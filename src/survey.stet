@@ -119,6 +119,7 @@ pub fn Survey.gaps(self) -> List<Pair> {
       }
     }
 
+    // This is worked out first because a proof can't use a callback that might overflow.
     is_facing = @open.map(other => faces(end.end.pose, other.end.pose))
     facing = nearest_where(@open, index, at => is_facing[at])
     if facing is some(other) { gaps.add(pair_of(@open, index, other)) }
@@ -135,6 +136,9 @@ pub fn Survey.gaps(self) -> List<Pair> {
 
 // The end that's listed first comes first.
 fn pair_of(open: [PieceEnd], one: Size, other: Size) -> Pair {
+  claim (result.first, result.second)
+    == if one <= other { (open[one], open[other]) } else { (open[other], open[one]) }
+
   Pair { first: open[min(one, other)], second: open[max(one, other)] }
 }
 
