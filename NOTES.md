@@ -6,8 +6,8 @@
   and that rule is followed. It takes overlapping track, or an overshoot wider than the track.
 
 ## Rules that must always hold
-1. Two ends join only when they're in exactly the same place, face each other, and have connectors
-   that fit. Nothing is rounded to decide that.
+1. Two ends join only when they're in exactly the same place, point opposite ways, and have
+   connectors that fit. Nothing is rounded to decide that.
 2. Ends that do meet are never called a gap, and no end joins more than one other.
 3. Every remaining gap is reported, however small, and a gap never reads as 0 mm unless it is.
 4. A suggestion never uses more pieces than I have spare, even when it bridges several gaps.

@@ -67,16 +67,19 @@ Ties go to the end listed first. Gaps are listed in the order of the open ends, 
 3's, and each pair once, its earlier end first. "Gaps that remain" follows the same rule.
 
 The rule's limit is that it can't know what you meant to build. It may pair ends that you never
-meant to join, such as two sidings. And the two ends of a real hole may not be paired if each has
-some other end nearer: one that faces it, or any at all if the two don't face each other, as when a
-half circle is missing or a loop overshoots. Bridges are searched for between all open ends,
-whichever are paired.
+meant to join, such as two sidings, and it may not pair the two ends of a real hole:
+
+- if each of them faces some other end that's nearer;
+- if they don't face each other, as when a loop overshoots, and each has some other end nearer;
+- if they point the same way, as when a half circle is missing, and each faces some other end.
+
+Bridges are searched for between all of the open ends, whichever are paired.
 
 ## What's proved, and what's tested
 
 Proved:
-- Two ends are joined only if their positions are equal, they face each other and their connectors
-  fit. No end joins two others, and no two ends that could join are both left open.
+- Two ends are joined only if their positions are equal, they point opposite ways and their
+  connectors fit. No end joins two others, and no two ends that could join are both left open.
 - Every end that's surveyed is in a joint or in the list of open ends.
 - If an open end faces others, it has a gap to the nearest of them. It also has one to the nearest
   open end on another piece, unless those two point the same way. Facing, distances and ties are
