@@ -1,7 +1,9 @@
 // What the owner is told about bridging the gaps.
-import ./bridge { Bridge }
+import ./allotment { used }
+import ./bridge { Bridge, is_within_spares }
 import ./floor { Floor }
 import ./layout { Layout, PieceEnd }
+import ./pieces { Kind }
 import ./plan { Plan, choose }
 import ./search { find_bridges }
 
@@ -16,6 +18,13 @@ pub data Advice {
   complete_up_to: Int,
 }
 
+// The owner has the pieces for any one of the alternatives, and for all of the plan at once.
+pub spec fn Advice.keeps_to_spares(self, kinds: [Kind]) -> Bool {
+  (every each in @alternatives {
+    every bridge in each.best { is_within_spares(bridge.ways, kinds) }
+  }) and every index, kind in kinds { used(@plan.bridges, index) <= kind.spare }
+}
+
 pub fn Advice.of(
   layout: Layout,
   floor: Floor,
@@ -23,6 +32,14 @@ pub fn Advice.of(
   max_pieces: Int,
   max_ways: Int,
 ) -> Advice {
+  claim result.keeps_to_spares(layout.kinds)
+
+  // The owner is only told that there's no bridge if the search found none, as far as it went.
+  claim if find_bridges(layout, floor, open, max_pieces) returns searched {
+    result.alternatives.is_empty() == searched.bridges.is_empty()
+      and result.complete_up_to == searched.complete_up_to
+  }
+
   found = find_bridges(layout, floor, open, max_pieces)
 
   var alternatives = List<Alternatives>()

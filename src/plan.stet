@@ -107,10 +107,28 @@ fn Draft.remove_last(edit self, options: [Option]) -> Size {
 
 // The layout with the plan's pieces laid after the others, and taken out of the spares.
 pub fn Plan.applied_to(self, layout: Layout) -> Layout {
+  claim result.kinds.size == layout.kinds.size
+  claim every index, kind in layout.kinds {
+    result.kinds[index].spare == kind.spare - used(@bridges, index)
+  }
+
   var built = copy layout
-  for piece in @bridges.flat_map(bridge => bridge.pieces()) {
-    built.pieces.push(piece)
-    built.kinds[piece.kind].spare -= 1
+  for done, bridge in @bridges {
+    invariant built.kinds.size == layout.kinds.size
+    invariant every index, kind in layout.kinds {
+      built.kinds[index].spare == kind.spare - used(@bridges[..done], index)
+    }
+
+    built.pieces.append(bridge.pieces())
+    for at, way in bridge.ways {
+      invariant built.kinds.size == layout.kinds.size
+      invariant every index, kind in layout.kinds {
+        built.kinds[index].spare + bridge.ways[..at].count(each => each.kind == index)
+          == kind.spare - used(@bridges[..done], index)
+      }
+
+      built.kinds[way.kind].spare -= 1
+    }
   }
 
   built

@@ -35,6 +35,8 @@ pub fn overlaps(pairs: [(Size, Size)]) -> Text {
 }
 
 pub fn suggestions(layout: Layout, advice: Advice) -> Text {
+  proved require advice.keeps_to_spares(layout.kinds)
+
   var text = ""
   if advice.complete_up_to < advice.max_pieces {
     text += "\nThere were too many ways to try, so the search stopped at bridges of "
