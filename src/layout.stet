@@ -14,15 +14,44 @@ pub data PieceEnd { piece: Size, index: EndIndex, end: End }
 // People count pieces from 1, so the third piece's far end is "3b".
 pub fn PieceEnd.name(self) -> Text { "{@piece + 1}{end_letter(@index)}" }
 
+// A laid piece has its end a, and one more for each of its routes.
+pub spec fn Layout.has_end(self, position: Size, index: EndIndex) -> Bool {
+  @pieces.get(position) is some(piece)
+    and @kinds.get(piece.kind) is some(kind)
+    and index <= kind.routes.size
+}
+
+pub spec fn count_named(ends: [PieceEnd], position: Size, index: EndIndex) -> Int {
+  ends.count(end => end.piece == position and end.index == index)
+}
+
 // Every end of every piece, in the order that the pieces were laid.
 pub fn Layout.ends(self) -> List<PieceEnd> {
+  claim every position: Size {
+    every index: EndIndex {
+      count_named(result, position, index) == Int(@has_end(position, index))
+    }
+  }
+
   var ends = List<PieceEnd>()
-  for position, piece in @pieces { ends.append(@ends_of(piece, position)) }
+  for done, piece in @pieces {
+    invariant every position: Size {
+      every index: EndIndex {
+        count_named(ends, position, index) == Int(position < done and @has_end(position, index))
+      }
+    }
+
+    ends.append(@ends_of(piece, done))
+  }
+
   ends
 }
 
 // The ends of a piece that has, or would have, this position among the pieces.
 pub fn Layout.ends_of(self, piece: Piece, position: Size) -> List<PieceEnd> {
+  claim @kinds.get(piece.kind) is some(kind) and result.size == 1 + kind.routes.size
+  claim every index, end in result { end.piece == position and end.index == index }
+
   ends = piece.ends(@kinds)
   List.filled_by(ends.size, index => PieceEnd { piece: position, index, end: ends[index] })
 }

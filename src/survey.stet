@@ -1,11 +1,18 @@
 // Sorts a layout's ends into joints and open ends, and finds the gaps between the open ones.
 import ./distance { Distance, face_each_other, faces, lies_nearer, nearness_is_an_order }
-import ./joints { find_partners, joins }
-import ./layout { PieceEnd }
+import ./joints { are_true_joints, find_partners, joins }
+import ./layout { Layout, PieceEnd }
 
 pub data Pair { first: PieceEnd, second: PieceEnd }
 
 pub data Survey { joints: List<Pair>, open: List<PieceEnd> }
+
+// How often the survey lists the end, as open or on either side of a joint.
+pub spec fn Survey.mentions(self, end: PieceEnd) -> Int {
+  @open.count(listed => listed == end)
+    + @joints.count(joint => joint.first == end)
+    + @joints.count(joint => joint.second == end)
+}
 
 pub fn Survey.of(ends: [PieceEnd]) -> Survey {
   claim every joint in result.joints { joins(joint.first.end, joint.second.end) }
@@ -20,6 +27,9 @@ pub fn Survey.of(ends: [PieceEnd]) -> Survey {
 
   claim every end in result.open { ends.has(end) }
 
+  // So an end that's given once is either open or in just one joint.
+  claim every end: PieceEnd { result.mentions(end) == ends.count(given => given == end) }
+
   partners = find_partners(ends.map(each => each.end))
   var joints = List<Pair>(), open = List<PieceEnd>()
   for index, end in ends {
@@ -33,6 +43,23 @@ pub fn Survey.of(ends: [PieceEnd]) -> Survey {
       }
     }
 
+    invariant every one: PieceEnd {
+      open.count(listed => listed == one)
+          + joints.count(joint => joint.first == one)
+          + joints.count(joint => joint.second == one)
+        == ends[..index].count(given => given == one) + listed_early(ends, partners, index, one)
+    }
+
+    prove every one: PieceEnd {
+      listed_early(ends, partners, index + 1, one) - listed_early(ends, partners, index, one)
+        == match partners[index] {
+          none => 0
+          some(other) => if index < other { Int(ends[other] == one) } else { -Int(end == one) }
+        }
+    } by {
+      one_turn_lists_its_partner(ends, partners, index, one)
+    }
+
     match partners[index] {
       none => open.push(end)
       some(other) => if index < other { joints.push(Pair { first: end, second: ends[other] }) }
@@ -40,6 +67,44 @@ pub fn Survey.of(ends: [PieceEnd]) -> Survey {
   }
 
   Survey { joints, open }
+}
+
+// No end of a layout is in two joints, or both joined and open, or neither.
+pub proof fn each_end_is_listed_once(layout: Layout) {
+  claim if layout.ends() returns ends {
+    every end in ends { Survey.of(ends).mentions(end) == 1 }
+  }
+}
+
+// A joint is listed at its earlier end's turn. This counts the copies of an end that were listed
+// that way in the first `done` turns, and whose own turns are still to come.
+spec fn listed_early(ends: [PieceEnd], partners: [Size?], done: Int, end: PieceEnd) -> Int {
+  range_list(0, ends.size).count(at => is_early(partners, at, done) and ends.get(at) == end)
+}
+
+spec fn is_early(partners: [Size?], at: Int, done: Int) -> Bool {
+  partners.get(at) is some(some(other)) and other < done <= at
+}
+
+proof fn one_turn_lists_its_partner(
+  ends: [PieceEnd],
+  partners: [Size?],
+  index: Size,
+  end: PieceEnd,
+) {
+  require index < ends.size, are_true_joints(ends.map(each => each.end), partners)
+  claim listed_early(ends, partners, index + 1, end) - listed_early(ends, partners, index, end)
+    == match partners[index] {
+      none => 0
+      some(other) => if index < other { Int(ends[other] == end) } else { -Int(ends[index] == end) }
+    }
+
+  count_differs_at(
+    range_list(0, ends.size),
+    max(index, partners[index] else index),
+    at => is_early(partners, at, index) and ends.get(at) == end,
+    at => is_early(partners, at, index + 1) and ends.get(at) == end,
+  )
 }
 
 // Whether the end at `first` is nearer than the one at `second` to the end at `index`.
