@@ -149,6 +149,46 @@ spec fn point_the_same_way(open: [PieceEnd], one: Size, other: Size) -> Bool {
   open[one].end.pose.heading == open[other].end.pose.heading
 }
 
+// The nearest on another piece, or on its own piece if no other has an open end.
+spec fn is_nearest_open(open: [PieceEnd], index: Size, nearest: Size) -> Bool {
+  require index < open.size, nearest < open.size
+
+  if any other in open { other.piece != open[index].piece } {
+    is_nearest_on_another_piece(open, index, nearest)
+  } else {
+    nearest != index
+      and every at in 0..open.size { at == index or is_preferred(open, index, nearest, at) }
+  }
+}
+
+spec fn faces_any(open: [PieceEnd], index: Size) -> Bool {
+  require index < open.size
+
+  any other in open { face_each_other(open[index].end.pose, other.end.pose) }
+}
+
+// README.md's whole rule for when the end at `index` has a gap to the one at `other`.
+spec fn calls_for_gap(open: [PieceEnd], index: Size, other: Size) -> Bool {
+  require index < open.size, other < open.size
+
+  is_nearest_facing(open, index, other)
+    or (is_nearest_open(open, index, other)
+      and not (faces_any(open, index) and point_the_same_way(open, index, other)))
+}
+
+// Whether one of the first `count` ends calls for this gap.
+spec fn is_called_for(open: [PieceEnd], count: Size, gap: Pair) -> Bool {
+  require count <= open.size
+
+  any index in 0..count {
+    any other in 0..open.size {
+      calls_for_gap(open, index, other)
+        and gap.first == open[min(index, other)]
+        and gap.second == open[max(index, other)]
+    }
+  }
+}
+
 // Pairs each open end with the nearest one that faces it, and then with its nearest of all. There's
 // no limit on how near or far those are.
 pub fn Survey.gaps(self) -> List<Pair> {
@@ -168,8 +208,17 @@ pub fn Survey.gaps(self) -> List<Pair> {
     }
   }
 
+  // The gaps are just those that the rule calls for, and each is listed once.
+  claim every gap: Pair { result.has(gap) == is_called_for(@open, @open.size, gap) }
+  claim result.all_distinct(gap => gap)
+
+  // The report is never swamped with pairs, whatever the rule says.
+  claim result.size <= 2 * @open.size
+
   var gaps = Set<Pair>()
   for index, end in @open {
+    invariant gaps.size <= 2 * index
+    invariant every gap: Pair { gaps.has(gap) == is_called_for(@open, index, gap) }
     invariant every done in 0..index {
       every other in 0..@open.size {
         if is_nearest_facing(@open, done, other) { gaps.has(pair_of(@open, done, other)) }
@@ -187,6 +236,8 @@ pub fn Survey.gaps(self) -> List<Pair> {
     // This is worked out first because a proof can't use a callback that might overflow.
     is_facing = @open.map(other => faces(end.end.pose, other.end.pose))
     facing = nearest_where(@open, index, at => is_facing[at])
+    prove (facing is not none) == faces_any(@open, index)
+    prove every at in 0..@open.size { is_nearest_facing(@open, index, at) == (facing == at) }
     if facing is some(other) { gaps.add(pair_of(@open, index, other)) }
 
     // An end that points the same way is most likely on the next track, so it's a last resort.
@@ -209,6 +260,10 @@ fn pair_of(open: [PieceEnd], one: Size, other: Size) -> Pair {
 
 // A switch's branches end side by side, but that's no gap, so another piece's end is preferred.
 fn nearest_other(open: [PieceEnd], index: Size) -> Size? {
+  require index < open.size
+  claim if result is some(nearest) { nearest < open.size }
+  claim every at in 0..open.size { is_nearest_open(open, index, at) == (result == at) }
+
   nearest_where(open, index, at => open[at].piece != open[index].piece)
     else nearest_where(open, index, _ => true)
 }
