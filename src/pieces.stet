@@ -1,6 +1,6 @@
 // The kinds of piece that the owner has, and the ways in which each can be laid.
 import ./geometry { Pose, Shape }
-import ./joints { Connector, End }
+import ./joints { Connector, End, joins }
 
 // A stretch of track from a piece's end a to one of its other ends.
 pub data Route { shape: Shape, far_connector: Connector }
@@ -42,8 +42,46 @@ fn Route.shape_when(self, is_flipped: Bool) -> Shape {
   if is_flipped { @shape.mirrored() } else { @shape }
 }
 
+// Whether a piece of this kind can be laid that way: along one of its routes in either direction,
+// and face down only if it flips. A curve bends the other way if just one of those is reversed.
+pub spec fn Kind.allows(self, way: Way) -> Bool {
+  is_forward = way.entry == 0
+  (near, far) = if is_forward { (way.entry, way.exit) } else { (way.exit, way.entry) }
+  route = @routes.get(far - 1) else return false
+  near == 0
+    and (@can_flip or not way.is_flipped)
+    and way.entry_connector == (if is_forward { @near_connector } else { route.far_connector })
+    and way.exit_connector == (if is_forward { route.far_connector } else { @near_connector })
+    and match (route.shape, way.shape) {
+      (:curve(radius, turn), :curve(laid_radius, laid_turn)) => {
+        laid_radius == radius
+          and laid_turn == if is_forward == way.is_flipped { -turn } else { turn }
+      }
+      else => way.shape == route.shape
+    }
+}
+
+// The way describes the kind of piece that it's counted against.
+pub spec fn Way.is_real(self, kinds: [Kind]) -> Bool {
+  kinds.get(@kind) is some(kind) and kind.allows(self)
+}
+
 // Lists the ways to lay this kind, whose index is given. Those that enter at end a come first.
 pub fn Kind.ways(self, index: Size) -> List<Way> {
+  claim every way in result { way.kind == index and @allows(way) }
+
+  // A way is only left out if one that's listed would lay the same track.
+  claim every way: Way {
+    if way.kind == index and @allows(way) {
+      result.has(way)
+        or (@routes.size == 1 and any listed in result {
+          listed.shape == way.shape
+            and listed.entry_connector == way.entry_connector
+            and listed.exit_connector == way.exit_connector
+        })
+    }
+  }
+
   var forward = List<Way>()
   for is_flipped in [false, true] {
     if is_flipped and not @can_flip { continue }
@@ -125,4 +163,12 @@ pub fn Piece.ends(self, kinds: [Kind]) -> List<End> {
   }
 
   ends
+}
+
+// The search follows ways, and the survey looks at pieces' ends. This says that the two agree.
+pub proof fn a_way_lays_a_piece_that_joins(kinds: [Kind], way: Way, tip: End) {
+  require way.is_real(kinds)
+  claim if way.piece_at(tip) returns piece and piece.ends(kinds) returns ends {
+    joins(tip, ends[way.entry]) == way.fits(tip) and ends[way.exit] == way.exit_from(tip)
+  }
 }
