@@ -1,6 +1,6 @@
 // What the owner is told about bridging the gaps.
 import ./allotment { used }
-import ./bridge { Bridge, is_within_spares }
+import ./bridge { Bridge, is_within_spares, no_end_is_shared }
 import ./floor { Floor }
 import ./layout { Layout, PieceEnd }
 import ./pieces { Kind }
@@ -33,6 +33,11 @@ pub fn Advice.of(
   max_ways: Int,
 ) -> Advice {
   claim result.keeps_to_spares(layout.kinds)
+  claim no_end_is_shared(result.plan.bridges)
+  claim every bridge in result.plan.bridges { bridge.is_real(layout.kinds, open) }
+  claim every each in result.alternatives {
+    every bridge in each.best { bridge.is_real(layout.kinds, open) }
+  }
 
   // The owner is only told that there's no bridge if the search found none, as far as it went.
   claim if find_bridges(layout, floor, open, max_pieces) returns searched {

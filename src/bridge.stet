@@ -39,6 +39,24 @@ pub fn Bridge.cost(self, kinds: [Kind]) -> (Int, Int) {
   (@ways.count(way => kinds[way.kind].is_switch()), @ways.size)
 }
 
+// The bridge goes from one open end to a later one, and each of its pieces is what it's counted as.
+pub spec fn Bridge.is_real(self, kinds: [Kind], open: [PieceEnd]) -> Bool {
+  (every way in @ways { way.is_real(kinds) }) and any later in 0..open.size {
+    open[later] == @finish and any earlier in 0..later { open[earlier] == @start }
+  }
+}
+
+pub spec fn no_end_is_shared(bridges: [Bridge]) -> Bool {
+  every i in 0..bridges.size {
+    every j in 0..i {
+      bridges[i].start != bridges[j].start
+        and bridges[i].start != bridges[j].finish
+        and bridges[i].finish != bridges[j].start
+        and bridges[i].finish != bridges[j].finish
+    }
+  }
+}
+
 pub spec fn is_within_spares(ways: [Way], kinds: [Kind]) -> Bool {
   every index in 0..kinds.size { ways.count(way => way.kind == index) <= kinds[index].spare }
 }

@@ -1,6 +1,6 @@
 // Chooses bridges that can all be built at once, from one box of spares.
 import ./allotment { Allotment, used }
-import ./bridge { Bridge }
+import ./bridge { Bridge, no_end_is_shared }
 import ./floor { Footprint }
 import ./layout { Layout }
 
@@ -21,9 +21,17 @@ type Score = (Int, Int, Int)
 // The plan that's being tried. `chosen` has the index of each allotted bridge's option.
 type Draft { allotment: Allotment, chosen: List<Size> = [], switches: Int = 0, pieces: Int = 0 }
 
+spec fn Draft.is_drawn_from(self, options: [Option]) -> Bool {
+  @chosen.size == @allotment.bridges.size and every at, index in @chosen {
+    index < options.size and @allotment.bridges[at] == options[index].bridge
+  }
+}
+
 // Backtracks over the candidates. Its first descent is greedy, and always runs to the end.
 pub fn choose(layout: Layout, candidates: [Bridge], effort: Size = usual_effort) -> Plan {
   claim every index, kind in layout.kinds { used(result.bridges, index) <= kind.spare }
+  claim every bridge in result.bridges { candidates.has(bridge) }
+  claim no_end_is_shared(result.bridges)
 
   options = options_for(layout, candidates)
   starts_left = starts_from_each(options)
@@ -34,6 +42,8 @@ pub fn choose(layout: Layout, candidates: [Bridge], effort: Size = usual_effort)
   loop {
     // The best plan is only ever a copy of the allotment, which can't overdraw the spares.
     invariant every index, kind in layout.kinds { used(best, index) <= kind.spare }
+    invariant draft.is_drawn_from(options) and no_end_is_shared(draft.allotment.bridges)
+    invariant no_end_is_shared(best) and every bridge in best { candidates.has(bridge) }
 
     hope = draft.score_with(min(starts_left[next], most_bridges - draft.chosen.size))
     if next < options.size and hope < best_score {
@@ -57,6 +67,8 @@ pub fn choose(layout: Layout, candidates: [Bridge], effort: Size = usual_effort)
 
 // Keeps the options for each starting end together, with the cheapest first.
 fn options_for(layout: Layout, candidates: [Bridge]) -> List<Option> {
+  claim every option in result { candidates.has(option.bridge) }
+
   var options = candidates.map(bridge => Option {
     bridge,
     cost: bridge.cost(layout.kinds),

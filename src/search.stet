@@ -29,6 +29,7 @@ type Search {
   stubs: List<List<Stub>>,  // by their number of pieces
   effort: Int,
 }
+  claim every way in @choices { way.is_real(@layout.kinds) }
 
 type OutOfEffort {}
 
@@ -40,6 +41,8 @@ pub fn find_bridges(
   effort: Size = usual_effort,
 ) -> Found {
   claim every bridge in result.bridges { is_within_spares(bridge.ways, layout.kinds) }
+  claim every bridge in result.bridges { bridge.is_real(layout.kinds, open) }
+  claim every bridge in result.bridges { 1 <= bridge.ways.size <= max_pieces }
 
   var bridges = List<Bridge>()
   if open.size < 2 { return Found { bridges, complete_up_to: max_pieces } }
@@ -58,6 +61,8 @@ pub fn find_bridges(
 }
 
 fn spare_ways(layout: Layout) -> List<Way> {
+  claim every way in result { way.is_real(layout.kinds) }
+
   var ways = List<Way>()
   for index, kind in layout.kinds {
     if kind.spare > 0 { ways.append(kind.ways(index)) }
@@ -70,6 +75,12 @@ fn spare_ways(layout: Layout) -> List<Way> {
 fn Search.bridges_of(edit self, length: Size) -> List<Bridge> {
   claim if succeeds {
     every bridge in result { is_within_spares(bridge.ways, @layout.kinds) }
+  }
+
+  claim if succeeds {
+    every bridge in result {
+      bridge.is_real(@layout.kinds, @open) and bridge.ways.size == length
+    }
   }
 
   back_length = length / 2
@@ -122,6 +133,8 @@ fn Search.grow(edit self) {
 
 // The stub's pieces, from its root to its tip.
 fn Search.ways_of(self, stub: Stub, length: Size) -> List<Way> {
+  claim result.size == length and every way in result { way.is_real(@layout.kinds) }
+
   var ways = List<Way>(), last = stub
   for shorter in reverse 0..length {
     ways.push(@choices[last.way])
