@@ -1,5 +1,7 @@
 // These tests run the real main on a simulated machine.
+import random
 import server/scenarios { CommandResult, read_file, run_command, start_command, write_file }
+import ./model { Model }
 import ./samples { wooden }
 
 // Runs a test's commands on a machine that has a closed layout, and one that lacks a straight.
@@ -322,4 +324,49 @@ test "ends that point the same way have a gap if nothing faces them" with scenar
     The spares make no bridge of up to 8 pieces.
 
     """)
+}
+
+// The lines under a heading of the report, without their indent.
+fn section_of(report: Str, title: Str) -> List<Text> {
+  body = report.cut_text("\n{title}:\n").1 else return []
+  body.cut_text("\n\n").0.lines().map(line => copy line.trim())
+}
+
+// Expects the report to list the model's joints and open ends, with each where the model has it.
+fn expect_survey(result: CommandResult, model: Model) {
+  (joints, open) = model.survey()
+  expect result.exit_code == if open.is_empty() { 0 } else { 1 }
+  expect section_of(result.stdout, "Ends that meet")
+      .join(" ")
+      .words()
+      .map(word => copy word)
+      .sorted()
+    == joints.sorted()
+
+  lines = section_of(result.stdout, "Open ends")
+  expect lines.size == open.size
+  for index, end in open {
+    place = end.tip.place
+    (x, y) = lines[index].cut('(').1?.cut(')').0.cut(',') else panic("an open end has a place")
+    expect lines[index].starts_with("{end.name}: {end.tip.fitting.name} of ")
+    expect x.to_float() is some(mm) and (mm - place.x).abs() < 0.0051
+    expect y?.trim().to_float() is some(mm) and (mm - place.y).abs() < 0.0051
+    expect lines[index].ends_with("facing {directions[place.eighths]}")
+  }
+}
+
+const directions: List<Text> = [
+  "east", "northeast", "north", "northwest", "west", "southwest", "south", "southeast",
+]
+
+test "the report lists the joints and open ends that a plain model has" (seed: u64) with scenarios {
+  var rng = random.new(seed)
+  var model = Model.draw(edit rng)
+  for _ in 0..4 {
+    model.lay_some(edit rng, 1 + rng.below(6))
+    ends = model.ends()
+    model.go_to(ends[rng.below(ends.size)].name)
+  }
+
+  with_tool(() => expect_survey(run_command("--no-sketch", input: model.file), model))
 }

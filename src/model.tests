@@ -1,0 +1,219 @@
+// A plain model of a train set, for the other modules' tests. It shares no code with the program:
+// a piece is a rigid body that's moved into place by trigonometry. It writes its own layout file.
+import random
+
+pub type Fitting = peg | socket | clip
+
+// In mm, and in eighths of a circle from east.
+pub data Place { x: F64 = 0.0, y: F64 = 0.0, eighths: Int = 0 }
+
+// The place points out of its piece.
+pub data Tip { place: Place, fitting: Fitting }
+
+// A route's length, or its radius if it turns.
+data Run { mm: Int, eighths: Int }
+
+// A kind of piece. It has a fitting for each end, starting with a.
+pub data Mold { name: Text, runs: List<Run>, fittings: List<Fitting>, flips: Bool }
+
+// A piece that's laid at a tip at (0, 0), which points east.
+pub data Move { mold: Size, word: Text, entry: Size, exit: Size, ends: List<Tip> }
+
+pub data Laid { move: Move, at: Place }
+pub data Named { name: Text, tip: Tip }
+
+pub type Model {
+  pub readonly molds: List<Mold>,
+  pub readonly moves: List<Move>,
+  pub readonly laid: List<Laid> = [],
+  pub readonly file: Text,
+  tip: Tip = Tip { place: Place {}, fitting: :peg },
+}
+
+// Every size is a multiple of 50 mm, so anything under this is rounding error.
+const noise = 0.000_001
+
+fn radians(eighths: Int) -> F64 { F64(45 * eighths).to_radians() }
+
+// The other place is given as it's seen from this one.
+pub fn Place.then(self, other: Place) -> Place {
+  (sin, cos) = (radians(@eighths).sin(), radians(@eighths).cos())
+  Place {
+    x: @x + other.x * cos - other.y * sin,
+    y: @y + other.x * sin + other.y * cos,
+    eighths: (@eighths + other.eighths).floor_mod(8),
+  }
+}
+
+pub fn Place.mm_to(self, other: Place) -> F64 { (@x - other.x).hypot(@y - other.y) }
+
+pub fn Fitting.takes(self, other: Fitting) -> Bool {
+  (self, other) is (:peg, :socket) | (:socket, :peg) | (:clip, :clip)
+}
+
+pub fn Tip.meets(self, other: Tip) -> Bool {
+  @fitting.takes(other.fitting)
+    and (@place.eighths - other.place.eighths).abs() == 4
+    and @place.mm_to(other.place) < noise
+}
+
+fn Run.length(self) -> F64 {
+  F64(@mm) * if @eighths == 0 { 1.0 } else { radians(@eighths.abs()) }
+}
+
+// The point that's this many mm along the route. A side of -1 turns the piece over.
+fn Run.point(self, mm: F64, side: Int) -> Place {
+  if @eighths == 0 { return Place { x: mm } }
+  radius = F64(@mm)
+  bulge = radius * (1.0 - (mm / radius).cos())
+  Place { x: radius * (mm / radius).sin(), y: F64(side * @eighths.sign()) * bulge }
+}
+
+fn Run.text(self) -> Text {
+  if @eighths == 0 { return "straight {@mm}" }
+  "curve {@mm} {if @eighths > 0 { "left" } else { "right" }} {45 * @eighths.abs()}"
+}
+
+fn Mold.line(self) -> Text {
+  runs = @runs.map(run => run.text()).join(" ")
+  shape = if @runs.size == 2 { "switch {runs}" } else { runs }
+  ends = @fittings.map(fitting => fitting.name).join(" ")
+  "piece {@name} {shape} ends {ends}{if @flips { " flips" } else { "" }}\n"
+}
+
+const letters: List<Text> = ["a", "b", "c"]
+
+// Moves the whole piece so that its entry is at (0, 0), and points west.
+fn Mold.move(self, mold: Size, entry: Size, exit: Size, side: Int) -> Move {
+  var places: List<Place> = [Place { eighths: 4 }]
+  for run in @runs {
+    places.push(Place { ..run.point(run.length(), side), eighths: side * run.eighths })
+  }
+
+  door = places[entry]
+  frame = Place { eighths: 4 - door.eighths }.then(Place { x: -door.x, y: -door.y })
+  ends = List.filled_by(places.size, at => {
+    Tip { place: frame.then(places[at]), fitting: @fittings[at] }
+  })
+
+  suffix = if @runs.size == 2 {
+    ":{letters[entry]}{letters[exit]}{if side < 0 { ":flipped" } else { "" }}"
+  } else if @runs[0].eighths == 0 {
+    ""
+  } else if ends[exit].place.y > 0.0 {
+    ":left"
+  } else {
+    ":right"
+  }
+
+  Move { mold, word: "{@name}{suffix}", entry, exit, ends }
+}
+
+pub fn Move.fits(self, tip: Tip) -> Bool { tip.fitting.takes(@ends[@entry].fitting) }
+
+pub fn Move.end_at(self, at: Place, index: Size) -> Tip {
+  Tip { place: at.then(@ends[index].place), fitting: @ends[index].fitting }
+}
+
+fn draw_mold(edit rng: random.Rng, name: Str, runs: [Run]) -> Mold {
+  var fittings = List<Fitting>()
+  for _ in 0..=runs.size { fittings.push(Fitting.all[rng.below(3)]) }
+  Mold { name, runs, fittings, flips: rng.below(2) == 0 }
+}
+
+fn draw_curve(edit rng: random.Rng) -> Run {
+  Run { mm: 100, eighths: [1, 1, 2, 2, 3, 4, 6][rng.below(7)] * [1, -1][rng.below(2)] }
+}
+
+// A set with any connectors, whose sizes go together, so that a hole can often be filled in several
+// ways. It has a plain straight, so that some piece fits every tip.
+pub fn Model.draw(edit rng: random.Rng) -> Model {
+  straight = Run { mm: 50 * (1 + rng.below(4)), eighths: 0 }
+  (first, second) = (draw_curve(edit rng), draw_curve(edit rng))
+  through = if rng.below(3) == 0 { Run { mm: 100, eighths: -first.eighths } } else { straight }
+  molds: List<Mold> = [
+    Mold {
+      name: "A",
+      runs: [Run { mm: 100, eighths: 0 }],
+      fittings: [:socket, :peg],
+      flips: false,
+    },
+    draw_mold(edit rng, "B", [straight]),
+    draw_mold(edit rng, "C", [first]),
+    draw_mold(edit rng, "D", [second]),
+    draw_mold(edit rng, "S", [through, first]),
+  ]
+
+  var moves = List<Move>()
+  for index, mold in molds {
+    for (entry, exit) in [(0, 1), (0, 2), (1, 0), (2, 0)] {
+      for side in [1, -1] {
+        if max(entry, exit) > mold.runs.size or (side < 0 and not mold.flips) { continue }
+        moves.push(mold.move(index, entry, exit, side))
+      }
+    }
+  }
+
+  Model { molds, moves, file: molds.map(mold => mold.line()).join("") }
+}
+
+// The first move that's written this way and fits the tip.
+fn Model.move_for(self, word: Str) -> Move? {
+  @moves.first_where(move => move.word == word and move.fits(@tip))
+}
+
+// Lays or skips a piece, which has to fit.
+fn Model.follow(edit self, word: Str, is_laid: Bool) -> Move {
+  move = @move_for(word) else panic("{word} doesn't fit")
+  if is_laid { @laid.push(Laid { move, at: @tip.place }) }
+  @tip = move.end_at(@tip.place, move.exit)
+  @file += "{if is_laid { "lay" } else { "skip" }} {word}\n"
+  move
+}
+
+fn Model.draw_word(self, edit rng: random.Rng) -> Text {
+  fitting = @moves.filter(move => move.fits(@tip))
+  molds = Set.of(fitting.map(move => move.mold)).keys()
+  mold = molds[rng.below(molds.size)]
+  words = fitting.filter(move => move.mold == mold).map(move => move.word)
+  words[rng.below(words.size)]
+}
+
+pub fn Model.lay_some(edit self, edit rng: random.Rng, count: Int) {
+  for _ in 0..count { _ = @follow(@draw_word(edit rng), is_laid: true) }
+}
+
+pub fn Model.go_to(edit self, name: Str) {
+  @tip = @end_called(name)
+  @file += "from {name}\n"
+}
+
+pub fn Model.ends(self) -> List<Named> {
+  var ends = List<Named>()
+  for position, piece in @laid {
+    for index in 0..piece.move.ends.size {
+      name = "{position + 1}{letters[index]}"
+      ends.push(Named { name, tip: piece.move.end_at(piece.at, index) })
+    }
+  }
+
+  ends
+}
+
+pub fn Model.end_called(self, name: Str) -> Tip {
+  @ends().first_where(end => end.name == name)?.tip else panic("there's no end {name}")
+}
+
+// The joints, as in "1b=2a", and the open ends. An end joins the latest one that it meets.
+pub fn Model.survey(self) -> (List<Text>, List<Named>) {
+  var joints = List<Text>(), open = List<Named>()
+  for end in @ends() {
+    if open.find_last_where(other => other.tip.meets(end.tip)) is some(at) {
+      joints.push("{open.remove(at).name}={end.name}")
+    } else {
+      open.push(end)
+    }
+  }
+
+  (joints, open)
+}
