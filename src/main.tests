@@ -35,6 +35,16 @@ test "the options limit the search" with scenarios {
   })
 }
 
+test "a bridge has at most 8 pieces unless more are asked for" with scenarios {
+  with_tool(() => {
+    write_file("eight", wooden + "lay 4*E:left 8*A 4*E:left\nspare 9*A\n")
+    write_file("nine", wooden + "lay 4*E:left 9*A 4*E:left\nspare 9*A\n")
+    expect run_command("eight").stdout.contains("from 1a lay 8*A  # joins 16b")
+    expect run_command("nine").stdout.contains("The spares make no bridge of up to 8 pieces.")
+    expect run_command("nine -n 9").stdout.contains("from 1a lay 9*A  # joins 17b")
+  })
+}
+
 test "the sketch can be left out" with scenarios {
   with_tool(() => {
     expect run_command("oval").stdout.ends_with("The suggested pieces are drawn as #.\n")

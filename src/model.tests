@@ -16,8 +16,16 @@ data Run { mm: Int, eighths: Int }
 // A kind of piece. It has a fitting for each end, starting with a.
 pub data Mold { name: Text, runs: List<Run>, fittings: List<Fitting>, flips: Bool }
 
-// A piece that's laid at a tip at (0, 0), which points east.
-pub data Move { mold: Size, word: Text, entry: Size, exit: Size, ends: List<Tip> }
+// A piece that's laid at a tip at (0, 0), which points east. Its spine is points along its center
+// lines, which stop half of the track's width short of each end.
+pub data Move {
+  mold: Size,
+  word: Text,
+  entry: Size,
+  exit: Size,
+  ends: List<Tip>,
+  spine: List<Place>,
+}
 
 pub data Laid { move: Move, at: Place }
 pub data Named { name: Text, tip: Tip }
@@ -25,13 +33,17 @@ pub data Named { name: Text, tip: Tip }
 pub type Model {
   pub readonly molds: List<Mold>,
   pub readonly moves: List<Move>,
+  pub readonly spans: List<F64>,  // for each mold, the furthest that it can take the track
   pub readonly laid: List<Laid> = [],
+  pub readonly spares: List<Int>,
   pub readonly file: Text,
   tip: Tip = Tip { place: Place {}, fitting: :peg },
 }
 
 // Every size is a multiple of 50 mm, so anything under this is rounding error.
 const noise = 0.000_001
+
+const width = 40.0
 
 fn radians(eighths: Int) -> F64 { F64(45 * eighths).to_radians() }
 
@@ -96,6 +108,14 @@ fn Mold.move(self, mold: Size, entry: Size, exit: Size, side: Int) -> Move {
     Tip { place: frame.then(places[at]), fitting: @fittings[at] }
   })
 
+  spine = @runs.flat_map(run => {
+    span = run.length() - width
+    steps = (span / 10.0).ceil().to_int_clamped(1, 100)
+    List.filled_by(steps + 1, step => {
+      frame.then(run.point(width / 2.0 + span * F64(step) / F64(steps), side))
+    })
+  })
+
   suffix = if @runs.size == 2 {
     ":{letters[entry]}{letters[exit]}{if side < 0 { ":flipped" } else { "" }}"
   } else if @runs[0].eighths == 0 {
@@ -106,7 +126,7 @@ fn Mold.move(self, mold: Size, entry: Size, exit: Size, side: Int) -> Move {
     ":right"
   }
 
-  Move { mold, word: "{@name}{suffix}", entry, exit, ends }
+  Move { mold, word: "{@name}{suffix}", entry, exit, ends, spine }
 }
 
 pub fn Move.fits(self, tip: Tip) -> Bool { tip.fitting.takes(@ends[@entry].fitting) }
@@ -114,6 +134,28 @@ pub fn Move.fits(self, tip: Tip) -> Bool { tip.fitting.takes(@ends[@entry].fitti
 pub fn Move.end_at(self, at: Place, index: Size) -> Tip {
   Tip { place: at.then(@ends[index].place), fitting: @ends[index].fitting }
 }
+
+// Track that would fit on the floor is never less than clear. The program may or may not notice a
+// graze.
+pub type Room = blocked | grazing | clear
+
+// The least room between any of the added pieces and those before it.
+pub fn room_for(added: [Laid], laid: [Laid]) -> Room {
+  var earlier = laid.flat_map(piece => piece.spine()), least = width
+  for piece in added {
+    spine = piece.spine()
+    for point in spine {
+      for other in earlier { least = min(least, point.mm_to(other)) }
+    }
+
+    if least < 0.7 * width { return :blocked }
+    earlier.append(spine)
+  }
+
+  if least < 0.95 * width { :grazing } else { :clear }
+}
+
+fn Laid.spine(self) -> List<Place> { @move.spine.map(point => @at.then(point)) }
 
 fn draw_mold(edit rng: random.Rng, name: Str, runs: [Run]) -> Mold {
   var fittings = List<Fitting>()
@@ -154,7 +196,17 @@ pub fn Model.draw(edit rng: random.Rng) -> Model {
     }
   }
 
-  Model { molds, moves, file: molds.map(mold => mold.line()).join("") }
+  spans = molds.map(mold => {
+    mold.runs.map(run => run.point(run.length(), 1).mm_to(Place {})).max_by(mm => mm) else 0.0
+  })
+
+  Model {
+    molds,
+    moves,
+    spans,
+    spares: molds.map(_ => 0),
+    file: molds.map(mold => mold.line()).join(""),
+  }
 }
 
 // The first move that's written this way and fits the tip.
@@ -181,6 +233,21 @@ fn Model.draw_word(self, edit rng: random.Rng) -> Text {
 
 pub fn Model.lay_some(edit self, edit rng: random.Rng, count: Int) {
   for _ in 0..count { _ = @follow(@draw_word(edit rng), is_laid: true) }
+}
+
+// Leaves a hole, and returns the mold of each piece that would fill it.
+pub fn Model.skip_some(edit self, edit rng: random.Rng, count: Int) -> List<Size> {
+  var molds = List<Size>()
+  for _ in 0..count {
+    molds.push(@follow(@draw_word(edit rng), is_laid: false).mold)
+  }
+
+  molds
+}
+
+pub fn Model.add_spare(edit self, mold: Size) {
+  @spares[mold] += 1
+  @file += "spare {@molds[mold].name}\n"
 }
 
 pub fn Model.go_to(edit self, name: Str) {

@@ -1,3 +1,6 @@
+import random
+import ./model { Laid, Model, Named, Room, Tip, room_for }
+import ./reader
 import ./samples { wooden_layout }
 import ./survey { Survey }
 
@@ -116,4 +119,98 @@ test "finds just what trying every sequence does" (hole: Hole, extra: Spares, ow
 
   expect bridges_in(lines, 3).sorted() == expected.keys().sorted()
   expect not owns_hole or not expected.is_empty()
+}
+
+// A plain search of the model: it tries every sequence of spares, from one end only.
+type Trial {
+  model: Model,
+  start: Named,
+  finishes: List<Named>,
+  spares: List<Int>,
+  laid: List<Laid> = [],
+}
+
+// Notes the most room that each handful of pieces has, in any order that closes.
+fn Trial.go_on(edit self, tip: Tip, pieces_left: Int, edit rooms: Map<Text, Room>) {
+  for finish in @finishes {
+    if not tip.meets(finish.tip) { continue }
+    names = @laid.map(piece => @model.molds[piece.move.mold].name).sorted()
+    edit room = rooms.get_or_insert("{@start.name}-{finish.name} {names.join(" ")}", :blocked)
+    if room is not :clear {
+      room = Room.all[max(Int(room), Int(room_for(@laid, @model.laid)))]
+    }
+  }
+
+  if pieces_left == 0 { return }
+
+  // To be quick, stop if every finish is further away than all of the spares could reach.
+  var reach = 1.0
+  for mold, count in @spares { reach += F64(count) * @model.spans[mold] }
+  if @finishes.all(finish => tip.place.mm_to(finish.tip.place) > reach) { return }
+
+  var tried = List<Text>()
+  for index in 0..@model.moves.size {
+    move = @model.moves[index]
+    if @spares[move.mold] == 0 or not move.fits(tip) or tried.has(move.word) { continue }
+    tried.push(move.word)
+    @spares[move.mold] -= 1
+    @laid.push(Laid { move, at: tip.place })
+    @go_on(move.end_at(tip.place, move.exit), pieces_left - 1, edit rooms)
+    _ = @laid.pop()
+    @spares[move.mold] += 1
+  }
+}
+
+// Every handful of up to 8 spares that closes a gap, whether or not there's room for it.
+fn rooms_in(model: Model) -> Map<Text, Room> {
+  var rooms = Map<Text, Room>()
+  open = model.survey().1
+  for index, start in open {
+    var trial = Trial { model, start, finishes: open[index + 1..], spares: model.spares }
+    trial.go_on(start.tip, 8, edit rooms)
+  }
+
+  rooms
+}
+
+// Some track, a hole of this many pieces, and more track. The spares fill the hole, with one over.
+fn model_with_hole(seed: u64, pieces: Int) -> Model {
+  var rng = random.new(seed)
+  var model = Model.draw(edit rng)
+  model.lay_some(edit rng, 1 + rng.below(2))
+  for mold in model.skip_some(edit rng, pieces) { model.add_spare(mold) }
+  model.lay_some(edit rng, 1 + rng.below(2))
+  model.add_spare(rng.below(model.molds.size))
+  model
+}
+
+// Returns the bridges that the search had to find.
+fn expect_model_bridges(model: Model) -> List<Text> {
+  layout = reader.parse(model.file)
+  search = search_in(layout, 8)
+  found = search.bridges.map(bridge => describe(layout, bridge.start, bridge.ways, bridge.finish))
+  rooms = rooms_in(model)
+  clear = rooms.filter_map((handful, room) => if room is :clear { copy handful } else { none })
+
+  expect search.complete_up_to == 8 and Set.of(found).size == found.size
+  expect clear.filter(handful => not found.has(handful)) == []
+  expect found.filter(handful => rooms.get(handful) is none | some(:blocked)) == []
+  clear
+}
+
+test "bridges of up to 8 pieces agree with a plain model" (seed: u64) {
+  _ = expect_model_bridges(model_with_hole(seed, each(1..=8)))
+}
+
+// Generated seeds would pass even if the drawn layouts had no long bridges, so these are counted.
+test "the model's layouts have plenty of bridges of every length" {
+  set_time_limit(120s)
+  var clear = List<Text>()
+  for seed in 0..400 {
+    clear.append(expect_model_bridges(model_with_hole(u64(seed), 1 + seed % 8)))
+  }
+
+  for pieces in 1..=8 {
+    expect clear.count(handful => handful.count(" ") == pieces) >= 20
+  }
 }
