@@ -1,7 +1,7 @@
 // These tests run the real main on a simulated machine.
 import random
 import server/scenarios { CommandResult, read_file, run_command, start_command, write_file }
-import ./model { Model }
+import ./model { Model, room_for }
 import ./samples { wooden }
 
 // Runs a test's commands on a machine that has a closed layout, and one that lacks a straight.
@@ -379,4 +379,106 @@ test "the report lists the joints and open ends that a plain model has" (seed: u
   }
 
   with_tool(() => expect_survey(run_command("--no-sketch", input: model.file), model))
+}
+
+// A walk with up to four holes. The owner may lack a piece for one, or have others that would do.
+fn model_with_holes(seed: u64) -> Model {
+  var rng = random.new(seed)
+  var model = Model.draw(edit rng)
+  model.lay_some(edit rng, 1)
+  for _ in 0..rng.between(2, 4) {
+    for mold in model.skip_some(edit rng, rng.between(1, 3)) {
+      model.add_spare(if rng.chance(0.9) { mold } else { rng.below(model.molds.size) })
+    }
+
+    model.lay_some(edit rng, rng.between(1, 2))
+  }
+
+  model
+}
+
+// Follows a line such as "from 1a lay 2*A  # joins 3b" in the model, as the owner would on the
+// floor.
+fn expect_to_lay(edit model: Model, line: Str) {
+  ["from", start, "lay", ..] = line.words().list() else panic("not a bridge: {line}")
+  (pieces, some(finish)) = line.trim_prefix("from {start} lay").cut_text("# joins ")
+    else panic("a suggested bridge names its finish")
+
+  model.go_to(start)
+  for word in pieces.words() { expect model.lay_spares(word) }
+  expect model.tip.meets(model.end_called(finish))
+}
+
+// Takes the suggestion both in the model and in the file, and returns how many bridges it has.
+fn expect_suggestion_to_work(before: Model) -> Int {
+  report = run_command("--no-sketch", input: before.file).stdout
+  suggestion = section_of(report, "Suggestion")
+  lines = suggestion.filter(line => line.starts_with("from "))
+  if lines.is_empty() { return 0 }
+
+  var after = copy before
+  for line in lines { expect_to_lay(edit after, line) }
+  added = after.laid[before.laid.size..]
+  open = after.survey().1.size
+  expect room_for(added, before.laid) is not :blocked
+
+  // Each bridge closes two ends, and only a switch's branch can open another.
+  branches = added.count(piece => piece.move.ends.size == 3)
+  expect open <= before.survey().1.size - 2 * lines.size + branches
+
+  pasted = run_command("--no-sketch -n 1", input: before.file + lines.join("\n"))
+  expect_survey(pasted, after)
+  expect section_of(pasted.stdout, "Open ends") == section_of(report, "Ends still open")
+  expect section_of(pasted.stdout, "Gaps") == section_of(report, "Gaps that remain")
+  expect section_of(pasted.stdout, "Overlaps") == section_of(report, "Overlaps")
+
+  outcome = if open == 0 {
+    "closes the layout exactly"
+  } else {
+    "leaves {open.with_noun("open end", "open ends")}"
+  }
+
+  expect suggestion[lines.size..] == [
+    "That takes {added.size.with_noun("piece", "pieces")}, and {outcome}.",
+    "Still spare after that: {after.spares_text()}",
+  ]
+  lines.size
+}
+
+test "a whole suggestion does what it says when it's added to the file" (seed: u64) with scenarios {
+  with_tool(() => { _ = expect_suggestion_to_work(model_with_holes(seed)) })
+}
+
+// Generated seeds would pass even if nothing was ever suggested, so these are counted.
+test "the model's layouts have plenty of suggestions of several bridges" with scenarios {
+  set_time_limit(120s)
+  with_tool(() => {
+    var sizes = List<Int>()
+    for seed in 0..100 {
+      sizes.push(expect_suggestion_to_work(model_with_holes(u64(seed))))
+    }
+
+    expect sizes.count(size => size >= 2) >= 30 and sizes.count(size => size >= 3) >= 10
+  })
+}
+
+test "a suggestion that closes the layout does so when it's added to the file" with scenarios {
+  with_tool(() => {
+    layout = wooden + """
+      piece R switch straight 144 curve 202 right ends peg socket socket
+      lay L:ab D 4*E:left
+      skip A1 2*A2
+      lay R:ba D 4*E:left
+      spare D A1 2*A2 3*E
+
+      """
+    suggestion = section_of(run_command("", input: layout).stdout, "Suggestion")
+    expect suggestion[3] == "That takes 6 pieces, and closes the layout exactly."
+
+    pasted = run_command("", input: layout + suggestion[..3].join("\n"))
+    expect pasted.exit_code == 0
+    expect pasted.stdout.starts_with(
+      "The layout closes exactly: 18 pieces, 19 joints, 0 open ends."
+    )
+  })
 }

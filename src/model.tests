@@ -37,7 +37,7 @@ pub type Model {
   pub readonly laid: List<Laid> = [],
   pub readonly spares: List<Int>,
   pub readonly file: Text,
-  tip: Tip = Tip { place: Place {}, fitting: :peg },
+  pub readonly tip: Tip = Tip { place: Place {}, fitting: :peg },
 }
 
 // Every size is a multiple of 50 mm, so anything under this is rounding error.
@@ -250,9 +250,36 @@ pub fn Model.add_spare(edit self, mold: Size) {
   @file += "spare {@molds[mold].name}\n"
 }
 
+pub fn Model.spares_text(self) -> Text {
+  var words = List<Text>()
+  for index, count in @spares {
+    if count > 0 {
+      words.push("{if count > 1 { "{count}*" } else { "" }}{@molds[index].name}")
+    }
+  }
+
+  if words.is_empty() { "nothing" } else { words.join(" ") }
+}
+
 pub fn Model.go_to(edit self, name: Str) {
   @tip = @end_called(name)
   @file += "from {name}\n"
+}
+
+// Lays a word such as 2*C:left from the spares. Returns false if they run out, or it doesn't fit.
+pub fn Model.lay_spares(edit self, counted: Str) -> Bool {
+  (count, word) = match counted.cut('*') {
+    (digits, some(rest)) => (digits.to_int() else return false, rest)
+    else => (1, counted)
+  }
+
+  for _ in 0..count {
+    move = @move_for(word) else return false
+    if @spares[move.mold] == 0 { return false }
+    @spares[@follow(word, is_laid: true).mold] -= 1
+  }
+
+  true
 }
 
 pub fn Model.ends(self) -> List<Named> {
