@@ -1,3 +1,6 @@
+import math { pi }
+import ./geometry { Pose }
+import ./layout { Width }
 import ./samples { wooden_layout }
 
 fn overlaps_in(lines: Str) -> List<(Size, Size)> {
@@ -36,5 +39,29 @@ test "the squares find what comparing every pair does" (steps: List<Step>) {
   floor = Floor.of(layout)
   for footprint in footprints {
     expect floor.piece_under(footprint) == footprints.find_where(other => footprint.overlaps(other))
+  }
+}
+
+// How far the point is inside a stretch of track that starts at (0, 0) and heads east.
+fn depth_inside(shape: Shape, width: F64, x: F64, y: F64) -> F64 {
+  :curve(radius, turn) = shape else return min(width / 2.0 - y.abs(), min(x, length_of(shape) - x))
+
+  inward = mm(radius) - y * F64(turn.sign())
+  from_center = x.hypot(inward)
+  angle = x.atan2(inward) + if x < 0.0 { 2.0 * pi } else { 0.0 }
+  to_an_end = min(angle, F64(45 * turn.abs()).to_radians() - angle)
+  min(
+    width / 2.0 - (from_center - mm(radius)).abs(),
+    from_center * to_an_end.clamp(0.0, pi / 2.0).sin(),
+  )
+}
+
+// If a disc stuck out, a bridge that fits on the floor could be ruled out.
+test "a footprint lies inside its track, whatever the size" (shape: Shape, width: Width) {
+  var footprint = Footprint { discs: [], bounds: Bounds {} }
+  footprint.cover(Spot.of(Pose {}), shape, mm(width))
+  expect not footprint.discs.is_empty()
+  for disc in footprint.discs {
+    expect 0.0 < disc.radius < depth_inside(shape, mm(width), disc.x, disc.y)
   }
 }

@@ -52,3 +52,27 @@ test "only zero reads as zero" (whole: i32, roots: i32) {
   coordinate = Coordinate { whole, roots }
   expect (millimeters(coordinate.mm()).to_float() == 0.0) == (coordinate == Coordinate {})
 }
+
+// Generated parts hardly ever cancel. Those of (√2 - 1)ⁿ come as near to it as any of their size.
+test "the least gaps that there can be keep three digits" {
+  sign = each(1, -1)
+  var coordinate = Coordinate { whole: sign }
+  for power in 1..=48 {
+    Coordinate { whole, roots } = coordinate
+    coordinate = Coordinate { whole: 2 * roots - whole, roots: whole - roots }
+    mm = F64(sign) * (F64(2).sqrt() - 1.0).powi(power) / 2000.0
+    expect millimeters(coordinate.mm()).to_float() is some(shown)
+      and (shown / mm - 1.0).abs() <= 0.005
+  }
+}
+
+test "an exact offset reads back as the same coordinate" (whole: i32, roots: i32) {
+  var read_back = Coordinate {}
+  for term in exact(Coordinate { whole, roots }).replace("+ ", "").replace("- ", "-").words() {
+    mm = term.trim_suffix("√2").to_float() else panic("{term} isn't a number")
+    units = (mm * 2000.0).round().to_int() else panic("{term} is too large")
+    if term.ends_with("√2") { read_back.roots += units } else { read_back.whole += units }
+  }
+
+  expect read_back == Coordinate { whole, roots }
+}
