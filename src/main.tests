@@ -1,7 +1,7 @@
 // These tests run the real main on a simulated machine.
 import random
 import server/scenarios { CommandResult, read_file, run_command, start_command, write_file }
-import ./model { Model, room_for }
+import ./model { Model, model_with_holes, room_for }
 import ./samples { wooden }
 
 // Runs a test's commands on a machine that has a closed layout, and one that lacks a straight.
@@ -379,22 +379,6 @@ test "the report lists the joints and open ends that a plain model has" (seed: u
   }
 
   with_tool(() => expect_survey(run_command("--no-sketch", input: model.file), model))
-}
-
-// A walk with up to four holes. The owner may lack a piece for one, or have others that would do.
-fn model_with_holes(seed: u64) -> Model {
-  var rng = random.new(seed)
-  var model = Model.draw(edit rng)
-  model.lay_some(edit rng, 1)
-  for _ in 0..rng.between(2, 4) {
-    for mold in model.skip_some(edit rng, rng.between(1, 3)) {
-      model.add_spare(if rng.chance(0.9) { mold } else { rng.below(model.molds.size) })
-    }
-
-    model.lay_some(edit rng, rng.between(1, 2))
-  }
-
-  model
 }
 
 // Follows a line such as "from 1a lay 2*A  # joins 3b" in the model, as the owner would on the

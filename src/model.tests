@@ -311,3 +311,19 @@ pub fn Model.survey(self) -> (List<Text>, List<Named>) {
 
   (joints, open)
 }
+
+// A walk with up to four holes. The owner may lack a piece for one, or have others that would do.
+pub fn model_with_holes(seed: u64) -> Model {
+  var rng = random.new(seed)
+  var model = Model.draw(edit rng)
+  model.lay_some(edit rng, 1)
+  for _ in 0..rng.between(2, 4) {
+    for mold in model.skip_some(edit rng, rng.between(1, 3)) {
+      model.add_spare(if rng.chance(0.9) { mold } else { rng.below(model.molds.size) })
+    }
+
+    model.lay_some(edit rng, rng.between(1, 2))
+  }
+
+  model
+}

@@ -1,4 +1,6 @@
 import ./floor { Floor }
+import ./model { model_with_holes }
+import ./reader
 import ./samples { wooden_layout }
 import ./search { find_bridges }
 import ./survey { Survey }
@@ -73,4 +75,42 @@ test "fills the most holes with the fewest pieces" (
   expect (-plan.bridges.size, built.pieces.size - layout.pieces.size)
     == best_filling(holes, long, medium, short)
   expect Survey.of(built.ends()).open.size == 2 + 2 * (holes.size - plan.bridges.size)
+}
+
+// The most bridges, then the fewest switches, then the fewest pieces. Lower is better.
+fn score_of(layout: Layout, bridges: [Bridge]) -> (Int, Int, Int) {
+  ways = bridges.flat_map(bridge => bridge.ways)
+  (-bridges.size, ways.count(way => layout.kinds[way.kind].routes.size == 2), ways.size)
+}
+
+// Whether the bridge can be built as well as those that are taken.
+fn can_add(layout: Layout, taken: [Bridge], bridge: Bridge) -> Bool {
+  ways = taken.flat_map(other => other.ways) + bridge.ways
+  for index, kind in layout.kinds {
+    if ways.count(way => way.kind == index) > kind.spare { return false }
+  }
+
+  ends = taken.flat_map(other => [other.start, other.finish])
+  if ends.has(bridge.start) or ends.has(bridge.finish) { return false }
+  covered = Footprint.of_all(layout, taken.flat_map(other => other.pieces()))
+  not covered.overlaps(Footprint.of_all(layout, bridge.pieces()))
+}
+
+fn best_of_every_choice(layout: Layout, taken: [Bridge], rest: [Bridge]) -> (Int, Int, Int) {
+  var best = score_of(layout, taken)
+  for index, bridge in rest {
+    if not can_add(layout, taken, bridge) { continue }
+    score = best_of_every_choice(layout, taken + [bridge], rest[index + 1..])
+    if score < best { best = score }
+  }
+
+  best
+}
+
+test "with curves and switches too, no choice of bridges beats the plan" (seed: u64) {
+  layout = reader.parse(model_with_holes(seed).file)
+  candidates = candidates_for(layout)
+  plan = choose(layout, candidates)
+  expect plan.is_best
+  expect score_of(layout, plan.bridges) == best_of_every_choice(layout, [], candidates)
 }

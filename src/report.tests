@@ -103,6 +103,14 @@ test "a search that was cut short doesn't claim more than it tried" {
     """
 }
 
+test "a choice that was cut short isn't called the best" {
+  layout = wooden_layout("lay 4*E:left D 4*E:left; spare D")
+  var advice = advice_for(layout)
+  advice.plan.is_best = false
+  expect suggestions(layout, advice)
+    .contains("\nSuggestion (the best of those there was time to try):\n  from 1a lay D")
+}
+
 table Word | text: Str {
   straight | "A"
   left     | "E:left"
