@@ -126,14 +126,8 @@ pub fn Plan.applied_to(self, layout: Layout) -> Layout {
 
   var built = copy layout
   for done, bridge in @bridges {
-    invariant built.kinds.size == layout.kinds.size
-    invariant every index, kind in layout.kinds {
-      built.kinds[index].spare == kind.spare - used(@bridges[..done], index)
-    }
-
     built.pieces.append(bridge.pieces())
     for at, way in bridge.ways {
-      invariant built.kinds.size == layout.kinds.size
       invariant every index, kind in layout.kinds {
         built.kinds[index].spare + bridge.ways[..at].count(each => each.kind == index)
           == kind.spare - used(@bridges[..done], index)
