@@ -79,21 +79,38 @@ Bridges are searched for between all of the open ends, whichever are paired.
 
 Proved:
 - Two ends are joined only if their positions are equal, they point opposite ways and their
-  connectors fit. No end joins two others, and no two ends that could join are both left open.
-- Every end that's surveyed is in a joint or in the list of open ends.
-- If an open end faces others, it has a gap to the nearest of them. It also has one to the nearest
-  open end on another piece, unless those two point the same way. Facing, distances and ties are
-  decided exactly.
+  connectors fit. No two ends that could join are both left open.
+- Each end of each laid piece is listed exactly once: in one joint, or as open.
+- The gaps are just those that the three rules above call for, and each is listed once. Facing,
+  distances and ties are decided exactly.
 - Two different pairs of integers never stand for the same coordinate. A step keeps its exact length
   in all eight directions, and backing out of a piece returns to where you came in.
 - No bridge uses more of any piece than is spare, and nor do a suggestion's bridges taken together.
+  That holds for all advice that's handed to the report or the SVG. What's still spare afterwards is
+  what you had, less what the suggestion uses.
+- A bridge runs between two open ends, and has no more pieces than you allowed. Each of its pieces
+  has the shape and the connectors of the spare that it's counted as, and is only face down if it
+  flips. No two bridges of a suggestion start or finish at the same end.
+- A piece's list of ways to be laid has every way that it can be, or one that lays the same track.
+  Laid in one of those ways, it has its ends where the search expects them.
+
+The proofs start from the layout as it was read, and stop before anything is put into words or
+drawn. They say nothing about a run that panics, as one would if a coordinate outgrew 64 bits. Those
+about bridges would also hold for a search that found none.
 
 Checked on every run: each bridge is followed piece by piece, and has to join both of its ends.
 
-Only tested:
-- Reading the file, and working out where each piece's ends are (against trigonometry).
-- That the search misses no bridge (against trying every sequence, up to three pieces), and that
-  the suggestion is the best one (against trying every choice, for straight track).
-- The rest of the rule for gaps (against a plain model): rule 3 for ends that point the same way or
-  are on one piece, that no other gap is listed, and their order.
-- The report's text, overlaps and the drawings.
+Only tested, mostly against a model that shares no code with the program (src/model.tests). It
+draws small sets of straights, curves and switches, with any connectors:
+- Reading the file, working out where each piece's ends are, and the joints and open ends that the
+  report prints.
+- That the search misses no bridge that has room, and offers none that runs across track (against
+  trying every sequence, up to eight pieces). Longer bridges have only an example.
+- That a whole suggestion, as it's printed, can be laid from the spares and joins the ends that it
+  names. Added to the file, it leaves the open ends and gaps that the report promised.
+
+Only tested, in other ways:
+- That the suggestion is the best one (against trying every choice of the bridges that were found).
+- The order of the gaps, that only a gap of 0 reads as 0 mm, and that an exact offset reads back.
+- That the floor which a piece is taken to cover lies inside the piece, at any size.
+- The rest of the report's text, the overlaps that it notes, and the drawings.
