@@ -27,6 +27,10 @@ expect_exit 1 "$PROGRAM" arc
 expect_text out '1a to 7b: 154.6 mm apart, 45° out of line'
 expect_text out 'That takes 1 piece, and closes the layout exactly.'
 
+expect_exit 2 "$PROGRAM" --svg circle < circle
+expect_text err 'would overwrite the layout'
+expect_text circle 'lay 8*E:left'
+
 expect_exit 2 "$PROGRAM" missing
 expect_text err 'no such file or folder'
 
