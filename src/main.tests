@@ -1,6 +1,9 @@
 // These tests run the real main on a simulated machine.
+import file_details
 import random
-import server/scenarios { CommandResult, read_file, run_command, start_command, write_file }
+import server/scenarios {
+  CommandResult, main_host, read_file, run_command, start_command, write_file,
+}
 import ./model { Model, model_with_holes, room_for }
 import ./samples { wooden }
 
@@ -61,6 +64,33 @@ test "the picture is saved, but never over the layout" with scenarios {
 
     lost = run_command("circle --svg no/folder.svg")
     expect lost.exit_code == 3 and lost.stderr.starts_with("toytrack: the picture wasn't saved")
+  })
+}
+
+test "no run changes the layout, however it's read and the picture is named" with scenarios {
+  with_tool(() => {
+    layout = read_file("oval") else panic("with_tool writes it")
+    main_host().edit_disk(disk => {
+      with Fs, Disk, FileInfo, FileControl = edit disk {
+        file_details.make_symlink("oval", "link")
+        file_details.make_hard_link("oval", "twin")
+      }
+    })
+
+    file = each("", "oval", "link", "twin")
+    input = if file.is_empty() { layout } else { "" }
+    result = run_command("{file} --svg {each("oval", "./oval", "link", "twin")}", input)
+    expect read_file("oval") == layout and read_file("twin") == layout
+    expect result == refusal("--svg would overwrite the layout")
+  })
+}
+
+test "an earlier picture is replaced, even if it's as long as the layout" with scenarios {
+  with_tool(() => {
+    layout = read_file("oval") else panic("with_tool writes it")
+    write_file("oval.svg", "x".repeat(each(0, layout.size, layout.size + 1)))
+    expect run_command("--svg oval.svg", input: layout).exit_code == 1
+    expect read_file("oval.svg") is some(picture) and picture.starts_with("<svg ")
   })
 }
 
