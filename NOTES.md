@@ -23,7 +23,9 @@
 - Distances are shown to 0.01 mm, or to three digits if they're under 1 mm, beside the exact offset.
 - A piece whose connector doesn't fit is still laid, and the misfit is reported as a gap.
 - Where stacked track offers an end several partners, it joins the one that was laid last.
-- A file that lays no pieces is refused. A picture is never saved over the named layout file.
+- A file that lays no pieces is refused.
+- A picture is never saved over the layout's file, or over one with just the same contents, since a
+  layout that's piped in may have come from there.
 - A bridge doesn't overlap laid track, itself, or another bridge in the suggestion, and "no bridge"
   means none of that kind. Overlap is approximate: pieces that only graze each other may pass.
 - Bridges between the same ends count as one way if they use the same pieces in any order.

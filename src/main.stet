@@ -34,10 +34,12 @@ table Outcome | exit_code: u8 {
   lost_output | 3
 }
 
+// Nothing is saved until it's known not to replace the layout.
+claim before io.save(_, _) { last holds_layout(_, _, _) returned false }
+
 type Failure { outcome: Outcome, message: Text }
 
-fn read_layout(file: cli.File?) -> Layout {
-  bytes = io.reader_or_stdin(file?.path()).read_all() catch e { fail bad_input("{e}") }
+fn read_layout(bytes: [u8]) -> Layout {
   text = bytes.utf8() else fail bad_input("the layout isn't UTF-8 text")
   layout = reader.parse(text) catch e { fail bad_input("line {e.line_number}: {e.message}") }
   if layout.pieces.is_empty() { fail bad_input("the layout lays no pieces") }
@@ -52,13 +54,25 @@ fn print(text: Str) {
   }
 }
 
+// A layout that was piped in has no file to compare, so this goes by the contents too.
+fn holds_layout(output: cli.File, input: cli.File?, bytes: [u8]) -> Bool {
+  if input is some(file) and io.is_same_file(file.path(), output.path()) { return true }
+  stat = io.stat(output.path()) else return false
+  stat.kind is :file and stat.size == bytes.size and io.read(output.path()) == bytes
+}
+
+fn unsaved(reason: io.Error) -> Failure {
+  Failure { outcome: :lost_output, message: "the picture wasn't saved: {reason}" }
+}
+
 fn run(options: Options) -> Outcome {
-  if options.file is some(input) and options.svg is some(output) {
-    is_input = io.is_same_file(input.path(), output.path()) catch e { fail bad_input("{e}") }
-    if is_input { fail bad_input("--svg would overwrite the layout") }
+  bytes = io.reader_or_stdin(options.file?.path()).read_all() catch e { fail bad_input("{e}") }
+  layout = read_layout(bytes)
+  if options.svg is some(output) {
+    is_layout = holds_layout(output, options.file, bytes) catch e { fail unsaved(e) }
+    if is_layout { fail bad_input("--svg would overwrite the layout") }
   }
 
-  layout = read_layout(options.file)
   survey = Survey.of(layout.ends())
   floor = Floor.of(layout)
   print(report.findings(layout, survey) + report.overlaps(floor.overlaps(layout)))
@@ -70,9 +84,7 @@ fn run(options: Options) -> Outcome {
   }
 
   if options.svg is some(file) {
-    io.save(file.path(), picture.draw(layout, survey.open, advice)) catch e {
-      fail Failure { outcome: :lost_output, message: "the picture wasn't saved: {e}" }
-    }
+    io.save(file.path(), picture.draw(layout, survey.open, advice)) catch e { fail unsaved(e) }
   }
 
   if survey.open.is_empty() { :closed } else { :open }
