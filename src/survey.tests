@@ -24,6 +24,11 @@ test "a shortcut between two switches closes" {
   expect survey.open.is_empty() and survey.joints.size == 13
 }
 
+test "an oval with a trailing switch closes, whichever piece is written first" {
+  lines = each("lay L:ba 4*E:left A 4*E:left", "lay 4*E:left L:ba 4*E:left A")
+  expect survey_of(lines).open.map(end => end.index) == [2]
+}
+
 test "each open end is paired with the nearest" {
   expect gaps_in("lay 4*E:left; skip A; lay 4*E:left; skip A") == ["1a-8b", "4b-5a"]
   expect gaps_in("lay A") == ["1a-1b"]
