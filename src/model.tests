@@ -245,6 +245,12 @@ pub fn Model.skip_some(edit self, edit rng: random.Rng, count: Int) -> List<Size
   molds
 }
 
+// Where there's no track behind the tip, the next piece can go down with either end first.
+pub fn Model.free_the_tip(edit self, edit rng: random.Rng) {
+  move = @moves[rng.below(@moves.size)]
+  @tip.fitting = move.ends[move.exit].fitting
+}
+
 pub fn Model.add_spare(edit self, mold: Size) {
   @spares[mold] += 1
   @file += "spare {@molds[mold].name}\n"

@@ -1,3 +1,5 @@
+import random
+import ./model { Model }
 import ./samples { wooden, wooden_layout }
 
 fn mistake_in(lines: Str) -> Text {
@@ -30,6 +32,40 @@ test "a piece is turned so that its connector fits" {
   ends = layout.ends()
   expect ends[3].end == ends[0].end.mate()
   expect ends[5].end == ends[2].end.mate() and ends[4].end.pose.heading == 3
+}
+
+// Whether the piece at this index is joined to the one before it.
+fn is_joined_on(layout: Layout, index: Size) -> Bool {
+  behind = layout.pieces[index - 1].ends(layout.kinds)
+  layout.pieces[index].ends(layout.kinds).any(end => behind.has(end.mate()))
+}
+
+test "track that goes together on the floor is read with no misfit" (seed: u64) {
+  var rng = random.new(seed)
+  var model = Model.draw(edit rng), starts = List<Size>()
+  for _ in 0..3 {
+    starts.push(model.laid.size)
+    model.free_the_tip(edit rng)
+    model.lay_some(edit rng, rng.between(1, 6))
+    _ = model.skip_some(edit rng, rng.between(1, 2))
+  }
+
+  layout = parse(model.file)
+  for index in 0..model.laid.size { expect starts.has(index) or is_joined_on(layout, index) }
+}
+
+test "pieces that were taken up from sound track fit their hole" (seed: u64) {
+  var rng = random.new(seed)
+  var model = Model.draw(edit rng)
+  model.free_the_tip(edit rng)
+  model.lay_some(edit rng, rng.between(1, 3))
+  hole = model.laid.size
+  missing = model.skip_some(edit rng, rng.between(1, 3)).size
+  model.lay_some(edit rng, rng.between(1, 3))
+
+  whole = parse(model.file.replace("skip", "lay"))
+  for index in 1..whole.pieces.size { expect is_joined_on(whole, index) }
+  expect parse(model.file).pieces == whole.pieces[..hole] + whole.pieces[hole + missing..]
 }
 
 test "skip leaves a hole where its pieces would be" {
