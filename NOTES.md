@@ -22,6 +22,9 @@
 - A layout may cross itself, since it could have an overpass, so that only earns a note.
 - Distances are shown to 0.01 mm, or to three digits if they're under 1 mm, beside the exact offset.
 - A piece whose connector doesn't fit is still laid, and the misfit is reported as a gap.
+- The pieces up to each `from` are turned for the fewest misfits between laid pieces, and then for
+  the fewest at holes. A misfit comes as late as it can. If it makes no difference, the first piece
+  goes down socket first.
 - Where stacked track offers an end several partners, it joins the one that was laid last.
 - A file that lays no pieces is refused.
 - A picture is never saved over the layout's file, or over one with just the same contents, since a

@@ -47,9 +47,10 @@ With no file, it reads standard input. It exits with 0 if the layout closes, 1 i
   an end of the third.
 - `ends` gives each end's connector, in that order. A `peg` fits a `socket`, and a `clip` fits a
   `clip`. Unless you say otherwise, a is a socket and the others are pegs.
-- Lay a straight as `A`, and a curve as `E:left` or `E:right`. Each is turned so that its connector
-  fits, if it can be. Lay a switch by the ends that you enter and leave by, as `L:ab`, `L:ac`,
-  `L:ba` or `L:ca`, and add `:flipped` to turn over one that `flips`.
+- Lay a straight as `A`, and a curve as `E:left` or `E:right`. They're turned so that their
+  connectors fit, if they can be, so the first piece may start with its end b. Lay a switch by the
+  ends that you enter and leave by, as `L:ab`, `L:ac`, `L:ba` or `L:ca`, and add `:flipped` to turn
+  over one that `flips`.
 - A length is at most 10,000 mm, a width at least 5 mm, and a count before `*` at most 1,000.
 
 ## Which ends make a gap

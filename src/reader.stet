@@ -1,8 +1,9 @@
 // Reads a layout file. README.md describes the format.
-import ./geometry { Length, Pose, Shape, max_length, micrometers_per_mm }
+import ./chain { Chain, Choices, Link }
+import ./geometry { Length, Shape, max_length, micrometers_per_mm }
 import ./joints { Connector, End }
 import ./layout { Layout, Width }
-import ./pieces { Kind, Route, Way, end_letter }
+import ./pieces { Kind, Route, end_letter }
 
 pub data Mistake { line_number: Int, message: Text }
 
@@ -11,14 +12,14 @@ type Problem { message: Text }
 
 pub const max_repeats = 1000
 
-// The tip is the end that the next piece is laid against.
-type Reader { layout: Layout, tip: End }
+// The chain has the pieces since the last `from`, which aren't in the layout yet.
+type Reader { layout: Layout = Layout {}, chain: Chain = Chain {} }
 
 // The words of a line that haven't been read yet.
 type Words { rest: [Str] }
 
 pub fn parse(text: Str) -> Layout {
-  var reader = Reader { layout: Layout {}, tip: End { pose: Pose {}, connector: :peg } }
+  var reader = Reader {}
   for index, line in text.trim_prefix("\u{feff}").lines() {
     words = line.cut('#').0.words().list()
     if words.is_empty() { continue }
@@ -27,6 +28,7 @@ pub fn parse(text: Str) -> Layout {
     }
   }
 
+  reader.chain.lay_in(edit reader.layout)
   reader.layout
 }
 
@@ -39,7 +41,8 @@ fn Reader.read_line(edit self, line: [Str]) {
     "lay" => @follow_all(edit words, is_laid: true)
     "skip" => @follow_all(edit words, is_laid: false)
     "from" => {
-      @tip = @find_end(words.next("an end, such as 3c"))
+      @chain.lay_in(edit @layout)
+      @chain = Chain { start: @find_end(words.next("an end, such as 3c")) }
       if words.accept("lay") { @follow_all(edit words, is_laid: true) }
     }
     other => fail expected("piece, width, spare, lay, skip or from", other)
@@ -66,15 +69,9 @@ fn Reader.follow_all(edit self, edit words: Words, is_laid: Bool) {
   for word in words.all_left("pieces, such as A 4*E:left") { @follow(word, is_laid) }
 }
 
-// Moves the tip along the pieces that the word names. Unless they're laid, that leaves a hole.
 fn Reader.follow(edit self, word: Str, is_laid: Bool) {
   (count, way_word) = split_count(word)
-  ways = @find_ways(way_word)
-  for _ in 0..count {
-    // A piece whose connector doesn't fit is still put down, and is later reported as a gap.
-    way = ways.first_where(way => way.fits(@tip)) else ways[0]
-    @tip = if is_laid { @layout.lay(@tip, way) } else { way.exit_from(@tip) }
-  }
+  @chain.links.grow_by(count, Link { choices: @find_ways(way_word), is_laid })
 }
 
 fn Reader.find_kind(self, name: Str) -> Size {
@@ -82,7 +79,7 @@ fn Reader.find_kind(self, name: Str) -> Size {
     else fail Problem { message: "no piece called '{name}' has been defined above this line" }
 }
 
-fn Reader.find_ways(self, word: Str) -> List<Way> {
+fn Reader.find_ways(self, word: Str) -> Choices {
   index = @find_kind(word.cut(':').0)
   kind = @layout.kinds[index]
   ways = kind.ways(index)

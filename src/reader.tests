@@ -68,6 +68,13 @@ test "pieces that were taken up from sound track fit their hole" (seed: u64) {
   expect parse(model.file).pieces == whole.pieces[..hole] + whole.pieces[hole + missing..]
 }
 
+test "a misfit that can't be helped is at a hole, or else as late as it can be" {
+  layout = wooden_layout("lay L:ab A A L:ba")
+  expect [1, 2, 3].map(index => is_joined_on(layout, index)) == [true, true, false]
+  holed = wooden_layout("lay L:ab A; skip D; lay A L:ba")
+  expect is_joined_on(holed, 1) and is_joined_on(holed, 3)
+}
+
 test "skip leaves a hole where its pieces would be" {
   whole = wooden_layout("lay A 2*E:left L:ac").pieces
   expect wooden_layout("lay A; skip 2*E:left; lay L:ac").pieces == [whole[0], whole[3]]

@@ -41,7 +41,7 @@ test "a gap of less than a nanometer is reported" {
 
 test "ends in the same place don't join if they're out of line or don't fit" {
   pegs = "piece P straight 144 ends peg peg; lay A 4*E:left P 4*E:left"
-  expect findings_in(pegs).contains("5b to 6a: in the same place, a peg doesn't fit a peg\n")
+  expect findings_in(pegs).contains("1b to 10b: in the same place, a peg doesn't fit a peg\n")
   teardrop = "piece R straight 202; lay R 6*E:left R"
   expect findings_in(teardrop).ends_with("1a to 8b: in the same place, 90° out of line\n")
 }
