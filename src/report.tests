@@ -92,6 +92,12 @@ test "what a suggestion leaves open is reported, with its own switch's branch" {
     """)
 }
 
+test "a switch that's missing is put back, and not a straight that leaves its branch open" {
+  lines = "lay L:ab 4*E:left; skip R:ba; lay 4*E:left; from 1c lay 2*E:left; spare R A"
+  switch = "piece R switch straight 144 curve 202 right ends peg socket socket"
+  expect suggestions_for("{switch}; {lines}").contains("1 piece, and closes the layout exactly.")
+}
+
 test "a search that was cut short doesn't claim more than it tried" {
   layout = wooden_layout("lay A")
   expect suggestions(layout, Advice { ..advice_for(layout), complete_up_to: 5 }) == """
