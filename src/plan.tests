@@ -5,8 +5,8 @@ import ./samples { wooden_layout }
 import ./search { find_bridges }
 import ./survey { Survey }
 
-fn candidates_for(layout: Layout) -> List<Bridge> {
-  find_bridges(layout, Floor.of(layout), Survey.of(layout.ends()).open, 4).bridges
+fn candidates_for(layout: Layout, max_pieces: Int = 4) -> List<Bridge> {
+  find_bridges(layout, Floor.of(layout), Survey.of(layout.ends()).open, max_pieces).bridges
 }
 
 fn plan_in(lines: Str, effort: Size = usual_effort) -> (List<Text>, Bool) {
@@ -113,4 +113,35 @@ test "with curves and switches too, no choice of bridges beats the plan" (seed: 
   plan = choose(layout, candidates)
   expect plan.is_best
   expect score_of(layout, plan.bridges) == best_of_every_choice(layout, [], candidates)
+}
+
+table Word | text: Str | backward: Str {
+  long     | "A"       | "A"
+  short    | "A2"      | "A2"
+  left     | "E:left"  | "E:right"
+  right    | "E:right" | "E:left"
+}
+
+type Arm = List<Word> where it.size <= 2
+
+// The owner could put back what was taken up, so the plan has to leave no more ends open than that.
+test "a run of pieces with a switch in it is put back" (before: Arm, after: Arm, extra: Arm) {
+  (through, branch) = each(("b", "c"), ("c", "b"))
+  approach = before.map(word => word.text).join(" ")
+  onward = after.map(word => word.text).join(" ")
+  back = after.reversed().map(word => word.backward).join(" ")
+  (switch, run, to_branch) = each(
+    ("L", "{approach} L:a{through} {onward}", "from 1b; skip {approach} L:a{branch}"),
+    ("M", "{approach} M:{through}a {onward}", "from 2a; skip {back} M:a{branch}"),
+  )
+
+  spares = (before + after + extra).map(word => word.text.cut(':').0).join(" ")
+  lines = "lay A; skip {run}; lay A; {to_branch}; lay A; spare {switch} {spares}"
+  whole = wooden_layout("{lines}; from 1b lay {run}")
+  if not Floor.of(whole).overlaps(whole).is_empty() { return }
+  expect Survey.of(whole.ends()).open.size == 3
+
+  layout = wooden_layout(lines)
+  built = choose(layout, candidates_for(layout, 5)).applied_to(layout)
+  expect Survey.of(built.ends()).open.size <= 3
 }
