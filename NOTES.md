@@ -31,10 +31,13 @@
   layout that's piped in may have come from there.
 - A bridge doesn't overlap laid track, itself, or another bridge in the suggestion, and "no bridge"
   means none of that kind. Overlap is approximate: pieces that only graze each other may pass.
-- Bridges between the same ends count as one way if they use the same pieces in any order.
-- A spare switch may be part of a bridge. Its third end is then reported as open.
-- The suggestion builds the most bridges, then uses the fewest switches, then the fewest pieces. It
-  chooses among the ways that were found, in the one order that was found for each.
+- Bridges between the same ends count as one way if they use the same pieces in any order,
+  unless a switch joins some other end in only one of them.
+- A spare switch may be part of a bridge. The report says if its third end joins an open end too,
+  and otherwise lists it as open.
+- The suggestion joins the most open ends, then leaves the fewest new ones at its switches, then
+  uses the fewest pieces. It chooses among the ways that were found, in the one order that was
+  found for each.
 - The search gives up after 4 million tries, and says what length it finished. Choosing the
   suggestion has a limit too, and the report says when it was reached.
 - The SVG has panels for at most 40 single bridges, and says so if there are more.

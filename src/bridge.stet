@@ -4,8 +4,12 @@ import ./layout { PieceEnd }
 import ./pieces { Kind, Piece, Way }
 
 // However a bridge was found, it's followed piece by piece as it's made.
-pub data Bridge { start: PieceEnd, ways: List<Way>, finish: PieceEnd }
-  where closes(start.end, ways, finish.end)
+pub data Bridge {
+  start: PieceEnd,
+  ways: List<Way>,
+  finish: PieceEnd,
+  also_joins: List<PieceEnd>,  // the other open ends that its switches' third ends join
+} where closes(start.end, ways, finish.end)
 
 // Whether each piece fits the one before it, and the last one joins the finish.
 fn closes(start: End, ways: [Way], finish: End) -> Bool {
@@ -30,13 +34,27 @@ pub fn Bridge.pieces(self) -> List<Piece> {
 
 pub fn Bridge.count_of(self, kind: Int) -> Size { @ways.count(way => way.kind == kind) }
 
-pub fn Bridge.shares_an_end(self, other: Bridge) -> Bool {
-  [@start, @finish].any(end => end == other.start or end == other.finish)
+// All of the open ends that the bridge joins.
+pub fn Bridge.ends(self) -> List<PieceEnd> { [@start, @finish] + @also_joins }
+
+fn Bridge.joins(self, end: PieceEnd) -> Bool {
+  end == @start or end == @finish or @also_joins.has(end)
 }
 
-// Each switch leaves a new open end, so it counts against a bridge more than its length does.
-pub fn Bridge.cost(self, kinds: [Kind]) -> (Int, Int) {
-  (@ways.count(way => kinds[way.kind].is_switch()), @ways.size)
+pub fn Bridge.shares_an_end(self, other: Bridge) -> Bool {
+  other.joins(@start) or other.joins(@finish) or @also_joins.any(end => other.joins(end))
+}
+
+pub fn Bridge.switch_count(self, kinds: [Kind]) -> Size {
+  @ways.count(way => kinds[way.kind].is_switch())
+}
+
+// The parts are the ends that are joined, as a negative number, the ends that switches leave open,
+// and the pieces. Lower is better.
+pub type Cost = (Int, Int, Int)
+
+pub fn Bridge.cost(self, kinds: [Kind]) -> Cost {
+  (-(2 + @also_joins.size), @switch_count(kinds) - @also_joins.size, @ways.size)
 }
 
 // The bridge goes from one open end to a later one, and each of its pieces is what it's counted as.
@@ -46,13 +64,13 @@ pub spec fn Bridge.is_real(self, kinds: [Kind], open: [PieceEnd]) -> Bool {
   }
 }
 
+// No end is counted for two bridges, whether they start there, finish there or join it on the way.
 pub spec fn no_end_is_shared(bridges: [Bridge]) -> Bool {
   every i in 0..bridges.size {
     every j in 0..i {
-      bridges[i].start != bridges[j].start
-        and bridges[i].start != bridges[j].finish
-        and bridges[i].finish != bridges[j].start
-        and bridges[i].finish != bridges[j].finish
+      every end in [bridges[i].start, bridges[i].finish] + bridges[i].also_joins {
+        end != bridges[j].start and end != bridges[j].finish and not bridges[j].also_joins.has(end)
+      }
     }
   }
 }

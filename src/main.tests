@@ -412,15 +412,23 @@ test "the report lists the joints and open ends that a plain model has" (seed: u
 }
 
 // Follows a line such as "from 1a lay 2*A  # joins 3b" in the model, as the owner would on the
-// floor.
-fn expect_to_lay(edit model: Model, line: Str) {
+// floor. Returns how many ends it joins.
+fn expect_to_lay(edit model: Model, line: Str) -> Int {
   ["from", start, "lay", ..] = line.words().list() else panic("not a bridge: {line}")
-  (pieces, some(finish)) = line.trim_prefix("from {start} lay").cut_text("# joins ")
+  (pieces, some(joined)) = line.trim_prefix("from {start} lay").cut_text("# joins ")
     else panic("a suggested bridge names its finish")
 
+  first = model.laid.size
   model.go_to(start)
   for word in pieces.words() { expect model.lay_spares(word) }
-  expect model.tip.meets(model.end_called(finish))
+
+  tips = joined.replace(" and ", " ").words().map(name => model.end_called(name))
+  expect model.tip.meets(tips[0])
+  for tip in tips[1..] {
+    expect model.laid[first..].any(piece => piece.branch_meets(tip))
+  }
+
+  1 + tips.size
 }
 
 // Takes the suggestion both in the model and in the file, and returns how many bridges it has.
@@ -430,15 +438,15 @@ fn expect_suggestion_to_work(before: Model) -> Int {
   lines = suggestion.filter(line => line.starts_with("from "))
   if lines.is_empty() { return 0 }
 
-  var after = copy before
-  for line in lines { expect_to_lay(edit after, line) }
+  var after = copy before, joined = 0
+  for line in lines { joined += expect_to_lay(edit after, line) }
   added = after.laid[before.laid.size..]
   open = after.survey().1.size
   expect room_for(added, before.laid) is not :blocked
 
-  // Each bridge closes two ends, and only a switch's branch can open another.
-  branches = added.count(piece => piece.move.ends.size == 3)
-  expect open <= before.survey().1.size - 2 * lines.size + branches
+  // Each bridge closes the ends that it names, and only a switch's branch can open another.
+  loose_branches = added.count(piece => piece.move.ends.size == 3) - (joined - 2 * lines.size)
+  expect open <= before.survey().1.size - joined + loose_branches
 
   pasted = run_command("--no-sketch -n 1", input: before.file + lines.join("\n"))
   expect_survey(pasted, after)

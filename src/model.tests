@@ -155,6 +155,15 @@ pub fn room_for(added: [Laid], laid: [Laid]) -> Room {
   if least < 0.95 * width { :grazing } else { :clear }
 }
 
+// Whether the piece is a switch whose third end meets the tip.
+pub fn Laid.branch_meets(self, tip: Tip) -> Bool {
+  for index in 0..@move.ends.size {
+    if index != @move.entry and index != @move.exit { return @move.end_at(@at, index).meets(tip) }
+  }
+
+  false
+}
+
 fn Laid.spine(self) -> List<Place> { @move.spine.map(point => @at.then(point)) }
 
 fn draw_mold(edit rng: random.Rng, name: Str, runs: [Run]) -> Mold {

@@ -148,6 +148,12 @@ pub fn Way.piece_at(self, tip: End) -> Piece {
   Piece { kind: @kind, origin, is_flipped: @is_flipped }
 }
 
+// A switch's third end, which the track neither enters nor leaves by.
+pub fn Way.branch_at(self, tip: End, kinds: [Kind]) -> End? {
+  if not kinds[@kind].is_switch() { return none }
+  @piece_at(tip).ends(kinds)[if @entry == 1 or @exit == 1 { 2 } else { 1 }]
+}
+
 // The piece's center lines, which all start at its origin.
 pub fn Piece.shapes(self, kinds: [Kind]) -> List<Shape> {
   kinds[@kind].routes.map(route => route.shape_when(@is_flipped))

@@ -1,6 +1,6 @@
 // Chooses bridges that can all be built at once, from one box of spares.
 import ./allotment { Allotment, used }
-import ./bridge { Bridge, no_end_is_shared }
+import ./bridge { Bridge, Cost, no_end_is_shared }
 import ./floor { Footprint }
 import ./layout { Layout }
 
@@ -13,13 +13,14 @@ pub data Plan {
 }
 
 // A candidate, with what's worked out about it once.
-data Option { bridge: Bridge, cost: (Int, Int), footprint: Footprint }
-
-// Lower is better: more bridges, then fewer switches, then fewer pieces.
-type Score = (Int, Int, Int)
+data Option { bridge: Bridge, cost: Cost, footprint: Footprint }
 
 // The plan that's being tried. `chosen` has the index of each allotted bridge's option.
-type Draft { allotment: Allotment, chosen: List<Size> = [], switches: Int = 0, pieces: Int = 0 }
+type Draft { allotment: Allotment, chosen: List<Size> = [], cost: Cost = (0, 0, 0) }
+
+// The most that some options could add to a plan: a bridge from each starting end, and the ends
+// that those bridges' switches join.
+data Prospect { bridges: Int = 0, branches: Int = 0 }
 
 spec fn Draft.is_drawn_from(self, options: [Option]) -> Bool {
   @chosen.size == @allotment.bridges.size and every at, index in @chosen {
@@ -27,35 +28,62 @@ spec fn Draft.is_drawn_from(self, options: [Option]) -> Bool {
   }
 }
 
-// Backtracks over the candidates. Its first descent is greedy, and always runs to the end.
 pub fn choose(layout: Layout, candidates: [Bridge], effort: Size = usual_effort) -> Plan {
   claim every index, kind in layout.kinds { used(result.bridges, index) <= kind.spare }
   claim every bridge in result.bridges { candidates.has(bridge) }
   claim no_end_is_shared(result.bridges)
 
+  plan = backtrack(layout, candidates, effort)
+  if plan.is_best or candidates.all(bridge => bridge.also_joins.is_empty()) { return plan }
+
+  // Bridges that join a third end are tried first, and may have used up the effort to no purpose.
+  plain = backtrack(layout, candidates.filter(bridge => bridge.also_joins.is_empty()), effort)
+  if plain.cost(layout) < plan.cost(layout) { Plan { ..plain, is_best: false } } else { plan }
+}
+
+fn Plan.cost(self, layout: Layout) -> Cost {
+  var total: Cost = (0, 0, 0)
+  for bridge in @bridges { total = plus(total, bridge.cost(layout.kinds)) }
+  total
+}
+
+fn plus(first: Cost, second: Cost) -> Cost {
+  (first.0 + second.0, first.1 + second.1, first.2 + second.2)
+}
+
+fn minus(first: Cost, second: Cost) -> Cost {
+  (first.0 - second.0, first.1 - second.1, first.2 - second.2)
+}
+
+// The first descent is greedy, and always runs to the end.
+fn backtrack(layout: Layout, candidates: [Bridge], effort: Size) -> Plan {
+  claim every index, kind in layout.kinds { used(result.bridges, index) <= kind.spare }
+  claim every bridge in result.bridges { candidates.has(bridge) }
+  claim no_end_is_shared(result.bridges)
+
   options = options_for(layout, candidates)
-  starts_left = starts_from_each(options)
-  most_bridges = Set.of(candidates.flat_map(bridge => [bridge.start, bridge.finish])).size / 2
+  prospects = prospects_from_each(options)
+  most_ends = Set.of(candidates.flat_map(bridge => bridge.ends())).size
 
   var draft = Draft { allotment: Allotment.new(layout.kinds) }
-  var best = List<Bridge>(), best_score: Score = (0, 0, 0), next = 0, spent = 0
+  var best = List<Bridge>(), best_cost: Cost = (0, 0, 0), next = 0, spent = 0
   loop {
     // The best plan is only ever a copy of the allotment, which can't overdraw the spares.
     invariant every index, kind in layout.kinds { used(best, index) <= kind.spare }
     invariant draft.is_drawn_from(options) and no_end_is_shared(draft.allotment.bridges)
     invariant no_end_is_shared(best) and every bridge in best { candidates.has(bridge) }
 
-    hope = draft.score_with(min(starts_left[next], most_bridges - draft.chosen.size))
-    if next < options.size and hope < best_score {
+    hope = draft.least_cost_with(prospects[next], most_ends)
+    if next < options.size and hope < best_cost {
       spent += 1 + draft.chosen.size
       draft.add_if_possible(options, next)
       next += 1
       continue
     }
 
-    if draft.score_with(0) < best_score {
+    if draft.cost < best_cost {
       best = draft.allotment.bridges
-      best_score = draft.score_with(0)
+      best_cost = draft.cost
     }
 
     if draft.chosen.is_empty() or spent > effort { break }
@@ -79,20 +107,30 @@ fn options_for(layout: Layout, candidates: [Bridge]) -> List<Option> {
   options
 }
 
-// For each position, up to the list's size, how many starting ends the options from there on have.
-fn starts_from_each(options: [Option]) -> List<Int> {
-  var counts = List.filled(options.size + 1, 0)
+// For each position, up to the list's size, what the options from there on could add.
+fn prospects_from_each(options: [Option]) -> List<Prospect> {
+  var prospects = List.filled(options.size + 1, Prospect {}), later_starts = Prospect {}
   for index, option in reverse options {
-    shares_start = options.get(index + 1)?.bridge.start == option.bridge.start
-    counts[index] = counts[index + 1] + if shares_start { 0 } else { 1 }
+    if options.get(index + 1)?.bridge.start != option.bridge.start {
+      later_starts = prospects[index + 1]
+    }
+
+    // No later option from the same start joins more ends than this one.
+    prospects[index] = Prospect {
+      bridges: later_starts.bridges + 1,
+      branches: later_starts.branches + option.bridge.also_joins.size,
+    }
   }
 
-  counts
+  prospects
 }
 
-// The best score that the draft could have with this many more bridges.
-fn Draft.score_with(self, more: Int) -> Score {
-  (-(@chosen.size + more), @switches, @pieces + more)
+// No plan that goes on from the draft can do better than this.
+fn Draft.least_cost_with(self, prospect: Prospect, most_ends: Int) -> Cost {
+  ends_left = most_ends + @cost.0
+  more_ends = min(2 * min(prospect.bridges, ends_left / 2) + prospect.branches, ends_left)
+  fewest_bridges = max(more_ends - prospect.branches, 0) / 2
+  plus(@cost, (-more_ends, 0, fewest_bridges))
 }
 
 fn Option.conflicts_with(self, other: Option) -> Bool {
@@ -104,16 +142,14 @@ fn Draft.add_if_possible(edit self, options: [Option], index: Size) {
   if @chosen.any(other => options[other].conflicts_with(option)) { return }
   if not @allotment.try_add(option.bridge) { return }
   @chosen.push(index)
-  @switches += option.cost.0
-  @pieces += option.cost.1
+  @cost = plus(@cost, option.cost)
 }
 
 // Returns the index of the option that was removed.
 fn Draft.remove_last(edit self, options: [Option]) -> Size {
   index = @chosen.pop() else panic("only a draft with bridges is backtracked")
   @allotment.remove_last()
-  @switches -= options[index].cost.0
-  @pieces -= options[index].cost.1
+  @cost = minus(@cost, options[index].cost)
   index
 }
 

@@ -35,6 +35,22 @@ test "a switch is only used where plain pieces won't do" {
   expect plan_in("{gap}; spare L T").0 == ["L"]
 }
 
+test "ten holes are all filled, though a switch could join three of their ends" {
+  layout = wooden_layout("""
+    piece F curve 110 left flips
+    piece R switch straight 144 curve 202 right ends peg socket socket
+    lay A1; skip D D A1; lay A1 A A E:left A1; skip A1 A A D; lay D; skip A E:right
+    lay A 2*E:left A1 A A1 D D A1 A1; skip A1 A1 E:right; lay A; skip 2*E:left A1 A A
+    lay A; skip E:right A 2*E:left; lay A1 D D A1 A1 A A E:left A1 A1; skip A
+    lay A D D A E:right A; skip 2*E:left A1 A A1; lay D D 4*A1 E:right A E:left; skip E:left
+    lay A1 3*A E:right; skip A; lay 2*E:left
+    spare 12*A 12*A1 8*A2 12*D 16*E 8*F 2*L 2*R
+    """)
+  candidates = candidates_for(layout, 8)
+  expect candidates.any(bridge => not bridge.also_joins.is_empty())
+  expect Survey.of(choose(layout, candidates).applied_to(layout).ends()).open.is_empty()
+}
+
 test "two bridges don't cross" {
   eight = "piece R straight 404; skip R; lay 6*E:left; skip R; lay 6*E:right; spare 2*R"
   expect candidates_for(wooden_layout(eight)).size == 2 and plan_in(eight).0 == ["R"]
@@ -77,10 +93,12 @@ test "fills the most holes with the fewest pieces" (
   expect Survey.of(built.ends()).open.size == 2 + 2 * (holes.size - plan.bridges.size)
 }
 
-// The most bridges, then the fewest switches, then the fewest pieces. Lower is better.
+// The most ends joined, then the fewest new open ends, then the fewest pieces. Lower is better.
 fn score_of(layout: Layout, bridges: [Bridge]) -> (Int, Int, Int) {
   ways = bridges.flat_map(bridge => bridge.ways)
-  (-bridges.size, ways.count(way => layout.kinds[way.kind].routes.size == 2), ways.size)
+  branches = ways.count(way => layout.kinds[way.kind].routes.size == 2)
+  joined_branches = bridges.sum(bridge => bridge.also_joins.size)
+  (-(2 * bridges.size + joined_branches), branches - joined_branches, ways.size)
 }
 
 // Whether the bridge can be built as well as those that are taken.
@@ -90,8 +108,8 @@ fn can_add(layout: Layout, taken: [Bridge], bridge: Bridge) -> Bool {
     if ways.count(way => way.kind == index) > kind.spare { return false }
   }
 
-  ends = taken.flat_map(other => [other.start, other.finish])
-  if ends.has(bridge.start) or ends.has(bridge.finish) { return false }
+  ends = (taken + [bridge]).flat_map(each => [each.start, each.finish] + each.also_joins)
+  if Set.of(ends).size < ends.size { return false }
   covered = Footprint.of_all(layout, taken.flat_map(other => other.pieces()))
   not covered.overlaps(Footprint.of_all(layout, bridge.pieces()))
 }

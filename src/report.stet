@@ -73,9 +73,14 @@ fn alternative_lines(layout: Layout, alternatives: Alternatives) -> List<Text> {
 
   var lines: List<Text> = ["{first.start.name()} to {first.finish.name()} ({count}{shown})"]
   for bridge in alternatives.best {
-    switches = bridge.cost(layout.kinds).0
-    note = if switches > 0 { "  # adds {switches.with_noun("switch", "switches")}" } else { "" }
-    lines.push("  {bridge_line(layout, bridge)}{note}")
+    switches = bridge.switch_count(layout.kinds)
+    var line = "  {bridge_line(layout, bridge)}"
+    if switches > 0 {
+      line += "  # adds {switches.with_noun("switch", "switches")}"
+    }
+
+    if not bridge.also_joins.is_empty() { line += ", and also joins {names(bridge.also_joins)}" }
+    lines.push(line)
   }
 
   lines
@@ -90,7 +95,7 @@ fn plan_text(layout: Layout, plan: Plan) -> Text {
   }
 
   lines =
-    plan.bridges.map(bridge => "{bridge_line(layout, bridge)}  # joins {bridge.finish.name()}")
+    plan.bridges.map(bridge => "{bridge_line(layout, bridge)}  # joins {names(bridge.ends()[1..])}")
   built = plan.applied_to(layout)
   survey = Survey.of(built.ends())
   outcome = if survey.open.is_empty() {
@@ -105,6 +110,8 @@ fn plan_text(layout: Layout, plan: Plan) -> Text {
     + section("Ends still open", survey.open.map(end => open_end_line(built, end)))
     + section("Gaps that remain", survey.gaps().flat_map(gap => gap_lines(gap)))
 }
+
+fn names(ends: [PieceEnd]) -> Text { ends.map(end => end.name()).join(" and ") }
 
 fn spares_text(layout: Layout) -> Text {
   spares = layout.kinds.filter(kind => kind.spare > 0).map(kind => counted(kind.spare, kind.name))
@@ -124,8 +131,8 @@ fn section(title: Str, lines: [Text]) -> Text {
 }
 
 fn joint_lines(joints: [Pair]) -> List<Text> {
-  names = joints.map(joint => "{joint.first.name()}={joint.second.name()}")
-  names.chunks(joints_per_line).map(chunk => chunk.join("  "))
+  pairs = joints.map(joint => "{joint.first.name()}={joint.second.name()}")
+  pairs.chunks(joints_per_line).map(chunk => chunk.join("  "))
 }
 
 fn open_end_line(layout: Layout, open: PieceEnd) -> Text {

@@ -95,7 +95,21 @@ test "what a suggestion leaves open is reported, with its own switch's branch" {
 test "a switch that's missing is put back, and not a straight that leaves its branch open" {
   lines = "lay L:ab 4*E:left; skip R:ba; lay 4*E:left; from 1c lay 2*E:left; spare R A"
   switch = "piece R switch straight 144 curve 202 right ends peg socket socket"
-  expect suggestions_for("{switch}; {lines}").contains("1 piece, and closes the layout exactly.")
+  expect suggestions_for("{switch}; {lines}") == """
+
+    Bridges, if you build just one:
+      5b to 6a (2 ways)
+        from 5b lay R:ba  # adds 1 switch, and also joins 11b
+        from 5b lay A
+      6a to 11b (1 way)
+        from 6a lay R:ac  # adds 1 switch, and also joins 5b
+
+    Suggestion:
+      from 5b lay R:ba  # joins 6a and 11b
+      That takes 1 piece, and closes the layout exactly.
+      Still spare after that: A
+
+    """
 }
 
 test "a search that was cut short doesn't claim more than it tried" {
@@ -143,7 +157,7 @@ test "each printed bridge joins its ends when it's added to the file" (hole: Hol
     built = wooden_layout("{lines}; {bridge_line(layout, bridge)}")
     open = Survey.of(built.ends()).open
     expect not open.has(bridge.start) and not open.has(bridge.finish)
-    expect open.size == 2 + bridge.cost(layout.kinds).0
+    expect open.size == 2 + bridge.switch_count(layout.kinds) - 2 * bridge.also_joins.size
     for index, kind in layout.kinds {
       expect built.pieces[2..].count(piece => piece.kind == index) <= kind.spare
     }

@@ -31,7 +31,7 @@ pub fn Overlay.of(layout: Layout, open: [PieceEnd], bridges: [Bridge]) -> Overla
   }
 
   var markers = Survey.of(ends).open.map(end => Marker.at(end, is_open: true))
-  for end in bridges.flat_map(bridge => [bridge.start, bridge.finish]) {
+  for end in bridges.flat_map(bridge => bridge.ends()) {
     markers.push(Marker.at(end, is_open: false))
   }
 

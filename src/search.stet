@@ -10,7 +10,8 @@ import ./pieces { Way }
 pub const usual_effort = 4_000_000
 
 pub data Found {
-  // There's one for each pair of ends and each handful of pieces, in whatever order those go.
+  // There's one for each pair of ends and each handful of pieces, in whatever order those go. An
+  // order in which a switch joins some other end counts separately.
   bridges: List<Bridge>,
   // No bridge of this many pieces or fewer was missed. It's less than was asked for if the search
   // ran out of effort.
@@ -25,6 +26,7 @@ type Search {
   layout: read Layout,
   floor: read Floor,
   open: [PieceEnd],
+  open_at: Map<End, Size>,  // the index of each open end, or of the latest if they're stacked
   choices: List<Way>,
   stubs: List<List<Stub>>,  // by their number of pieces
   effort: Int,
@@ -48,7 +50,9 @@ pub fn find_bridges(
   if open.size < 2 { return Found { bridges, complete_up_to: max_pieces } }
 
   roots = List.filled_by(open.size, root => Stub { tip: open[root].end, root })
-  var search = Search { layout, floor, open, choices: spare_ways(layout), stubs: [roots], effort }
+  open_at = Map.of(roots, stub => (stub.tip, stub.root))
+  choices = spare_ways(layout)
+  var search = Search { layout, floor, open, open_at, choices, stubs: [roots], effort }
   for length in 1..=min(max_pieces, layout.kinds.sum(kind => kind.spare)) {
     found = search.bridges_of(length) catch _ {
       return Found { bridges, complete_up_to: length - 1 }
@@ -90,7 +94,7 @@ fn Search.bridges_of(edit self, length: Size) -> List<Bridge> {
   var backs_by_tip = Map<End, List<Size>>()
   for index, back in @stubs[back_length] { backs_by_tip.get_or_insert(back.tip, []).push(index) }
 
-  var bridges = List<Bridge>(), seen = Set<(Size, Size, List<Size>)>()
+  var bridges = List<Bridge>(), seen = Set<(Size, Size, List<Size>, List<Size>)>()
   for front in @stubs[front_length] {
     for index in backs_by_tip.get(front.tip.mate()) else continue {
       spend(edit @effort)
@@ -99,10 +103,12 @@ fn Search.bridges_of(edit self, length: Size) -> List<Bridge> {
 
       back_ways = @ways_of(back, back_length).reversed().map(way => way.reversed())
       ways = @ways_of(front, front_length) + back_ways
-      handful = (front.root, back.root, ways.map(way => way.kind).sorted())
+      others = @joined_by_branches(front.root, ways, back.root)
+      also_joins = others.map(other => @open[other])
+      handful = (front.root, back.root, others, ways.map(way => way.kind).sorted())
       if seen.has(handful) or not are_spare(ways, @layout.kinds) { continue }
 
-      bridge = Bridge { start: @open[front.root], ways, finish: @open[back.root] }
+      bridge = Bridge { start: @open[front.root], ways, finish: @open[back.root], also_joins }
       if crosses_itself(@layout, bridge) { continue }
       seen.add(handful)
       bridges.push(bridge)
@@ -110,6 +116,23 @@ fn Search.bridges_of(edit self, length: Size) -> List<Bridge> {
   }
 
   bridges
+}
+
+// The other open ends that are joined by the third ends of a bridge's switches, in order.
+fn Search.joined_by_branches(self, start: Size, ways: [Way], finish: Size) -> List<Size> {
+  var joined = List<Size>(), tip = @open[start].end
+  for way in ways {
+    if way.branch_at(tip, @layout.kinds) is some(branch)
+        and @open_at.get(branch.mate()) is some(other)
+        and other != start
+        and other != finish {
+      joined.push_unique(other)
+    }
+
+    tip = way.exit_from(tip)
+  }
+
+  joined.sorted()
 }
 
 // Adds every stub that's one piece longer than the longest so far.

@@ -124,18 +124,28 @@ test "finds just what trying every sequence does" (hole: Hole, extra: Spares, ow
 // A plain search of the model: it tries every sequence of spares, from one end only.
 type Trial {
   model: Model,
+  open: List<Named>,
   start: Named,
   finishes: List<Named>,
   spares: List<Int>,
   laid: List<Laid> = [],
 }
 
-// Notes the most room that each handful of pieces has, in any order that closes.
+// Where open ends are stacked, a branch joins the latest.
+fn Trial.joined_by_branches(self, finish: Named) -> List<Text> {
+  met = @laid.filter_map(piece => @open.find_last_where(end => piece.branch_meets(end.tip)))
+  names = Set.of(met).keys().sorted().map(at => copy @open[at].name)
+  names.filter(name => name != @start.name and name != finish.name)
+}
+
+// Notes the most room that each handful of pieces has, in any order that joins the same ends.
 fn Trial.go_on(edit self, tip: Tip, pieces_left: Int, edit rooms: Map<Text, Room>) {
   for finish in @finishes {
     if not tip.meets(finish.tip) { continue }
     names = @laid.map(piece => @model.molds[piece.move.mold].name).sorted()
-    edit room = rooms.get_or_insert("{@start.name}-{finish.name} {names.join(" ")}", :blocked)
+    others = @joined_by_branches(finish).map(name => "+{name}").join("")
+    handful = "{@start.name}-{finish.name} {names.join(" ")}{others}"
+    edit room = rooms.get_or_insert(handful, :blocked)
     if room is not :clear {
       room = Room.all[max(Int(room), Int(room_for(@laid, @model.laid)))]
     }
@@ -166,7 +176,7 @@ fn rooms_in(model: Model) -> Map<Text, Room> {
   var rooms = Map<Text, Room>()
   open = model.survey().1
   for index, start in open {
-    var trial = Trial { model, start, finishes: open[index + 1..], spares: model.spares }
+    var trial = Trial { model, open, start, finishes: open[index + 1..], spares: model.spares }
     trial.go_on(start.tip, 8, edit rooms)
   }
 
@@ -188,7 +198,11 @@ fn model_with_hole(seed: u64, pieces: Int) -> Model {
 fn expect_model_bridges(model: Model) -> List<Text> {
   layout = reader.parse(model.file)
   search = search_in(layout, 8)
-  found = search.bridges.map(bridge => describe(layout, bridge.start, bridge.ways, bridge.finish))
+  found = search.bridges.map(bridge => {
+    describe(layout, bridge.start, bridge.ways, bridge.finish)
+      + bridge.also_joins.map(end => "+{end.name()}").join("")
+  })
+
   rooms = rooms_in(model)
   clear = rooms.filter_map((handful, room) => if room is :clear { copy handful } else { none })
 
