@@ -49,3 +49,18 @@ expect_text 'That takes 800 pieces, and leaves 602 open ends.'
 printf 'lay 4*E:left 3*D 4*E:left\nspare 20*A 20*A1 20*A2 20*D 20*E 20*E1 4*L\n' | check 1 -n 100
 expect_text 'There were too many ways to try'
 expect_text 'That takes 3 pieces, and closes the layout exactly.'
+
+# Eight holes in a garden railway have more plans than can be tried, and its pieces are long.
+cat > garden <<'END'
+width 16.5
+piece S straight 300 ends clip clip
+piece M straight 600 ends clip clip
+piece L straight 1200 ends clip clip
+piece R curve 1200 left ends clip clip
+piece Q curve 1800 left ends clip clip
+piece P curve 2400 left ends clip clip
+spare 6*S 6*M 6*L 8*R 8*Q 8*P
+END
+yes 'lay Q:left;skip 2*L' | head -n 8 | tr ';' '\n' >> garden
+timeout 60 "$PROGRAM" garden > out || [ $? = 1 ] || { echo 'the garden took over a minute'; exit 1; }
+expect_text 'Suggestion (the best of those there was time to try)'
