@@ -163,3 +163,18 @@ test "a run of pieces with a switch in it is put back" (before: Arm, after: Arm,
   built = choose(layout, candidates_for(layout, 5)).applied_to(layout)
   expect Survey.of(built.ends()).open.size <= 3
 }
+
+// Fine track is covered by many more discs. That mustn't make each comparison slow, or the limit on
+// effort wouldn't limit the time.
+test "choosing is quick, however long and thin the pieces are" {
+  set_time_limit(60s)
+  size = each(100, 1000, 5000)
+  ring = "lay Q:left; skip 2*S; ".repeat(8)
+  layout = wooden_layout("""
+    piece S straight {size}; piece Q curve {size} left flips; piece R curve {2 * size} left flips
+    {ring} spare 6*S 8*Q 8*R
+    """)
+  candidates = candidates_for(layout, 7)
+  plan = choose(Layout { ..layout, width: each(5_000, 40_000) }, candidates, 500_000)
+  expect not plan.is_best and plan.bridges.size >= 3
+}
