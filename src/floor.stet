@@ -9,27 +9,51 @@ import ./pieces { Piece }
 data Disc { x: F64, y: F64, radius: F64 }
 
 // The floor that some track covers.
-pub type Footprint { discs: List<Disc>, bounds: Bounds }
+pub type Footprint { discs: List<Disc>, whole: Patch }
+
+// A run of a footprint's discs. A long one is split in halves, so that two footprints are only
+// compared disc by disc where they come close.
+type Patch { first: Size, size: Size, bounds: Bounds, halves: List<Patch> = [] }
+
+const max_unsplit_discs = 16
 
 pub fn Footprint.of(layout: Layout, piece: Piece) -> Footprint { Footprint.of_all(layout, [piece]) }
 
 pub fn Footprint.of_all(layout: Layout, pieces: [Piece]) -> Footprint {
-  var footprint = Footprint { discs: [], bounds: Bounds {} }
+  var discs = List<Disc>()
   for piece in pieces {
     start = Spot.of(piece.origin)
-    for shape in piece.shapes(layout.kinds) { footprint.cover(start, shape, mm(layout.width)) }
+    for shape in piece.shapes(layout.kinds) { cover(edit discs, start, shape, mm(layout.width)) }
   }
 
-  footprint
+  whole = Patch.of(discs, 0)
+  Footprint { discs, whole }
 }
 
-fn Footprint.cover(edit self, start: Spot, shape: Shape, width: F64) {
+fn cover(edit discs: List<Disc>, start: Spot, shape: Shape, width: F64) {
   var room = min(width, length_of(shape)) / 2.0
   if shape is :curve(radius, _) { room = min(room, mm(radius) / 2.0) }
   for spot in start.spread(shape, room, inset: room) {
-    @discs.push(Disc { x: spot.x, y: spot.y, radius: 0.9 * room })
-    @bounds.include(spot.x, spot.y, room)
+    discs.push(Disc { x: spot.x, y: spot.y, radius: 0.9 * room })
   }
+}
+
+// `first` is where the run starts in its footprint.
+fn Patch.of(run: [Disc], first: Size) -> Patch {
+  var patch = Patch { first, size: run.size, bounds: Bounds {} }
+  if run.size <= max_unsplit_discs {
+    for disc in run { patch.bounds.include(disc.x, disc.y, disc.radius) }
+    return patch
+  }
+
+  middle = run.size / 2
+  patch.halves = [Patch.of(run[..middle], first), Patch.of(run[middle..], first + middle)]
+  for half in patch.halves {
+    patch.bounds.include(half.bounds.west, half.bounds.south, 0.0)
+    patch.bounds.include(half.bounds.east, half.bounds.north, 0.0)
+  }
+
+  patch
 }
 
 fn Disc.overlaps(self, other: Disc) -> Bool {
@@ -37,8 +61,21 @@ fn Disc.overlaps(self, other: Disc) -> Bool {
 }
 
 pub fn Footprint.overlaps(self, other: Footprint) -> Bool {
-  @bounds.overlaps(other.bounds)
-    and @discs.any(disc => other.discs.any(each => disc.overlaps(each)))
+  @patch_overlaps(@whole, other, other.whole)
+}
+
+fn Footprint.patch_overlaps(self, mine: Patch, other: Footprint, theirs: Patch) -> Bool {
+  if not mine.bounds.overlaps(theirs.bounds) { return false }
+  if mine.size < theirs.size { return other.patch_overlaps(theirs, self, mine) }
+  if not mine.halves.is_empty() {
+    return mine.halves.any(half => @patch_overlaps(half, other, theirs))
+  }
+
+  @discs_in(mine).any(disc => other.discs_in(theirs).any(each => disc.overlaps(each)))
+}
+
+fn Footprint.discs_in(self, patch: Patch) -> [Disc] {
+  @discs[patch.first..patch.first + patch.size]
 }
 
 // The laid track's discs, each with its piece's index, by the square of floor that it's centered

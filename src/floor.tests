@@ -1,4 +1,5 @@
 import math { pi }
+import random
 import ./geometry { Pose }
 import ./layout { Width }
 import ./samples { wooden_layout }
@@ -42,6 +43,20 @@ test "the squares find what comparing every pair does" (steps: List<Step>) {
   }
 }
 
+test "long footprints overlap just if two of their discs do" (seed: u64) {
+  var rng = random.new(seed), words = List<Text>()
+  for _ in 0..24 {
+    words.push(["A2", "C:left", "C:left", "C:right"][rng.below(4)])
+  }
+
+  layout = wooden_layout("width 20; piece C curve 70 left 90 flips; lay {words.join(" ")}")
+  split = rng.between(0, 24)
+  first = Footprint.of_all(layout, layout.pieces[..split])
+  second = Footprint.of_all(layout, layout.pieces[split..])
+  expect first.overlaps(second)
+    == first.discs.any(disc => second.discs.any(each => disc.overlaps(each)))
+}
+
 // How far the point is inside a stretch of track that starts at (0, 0) and heads east.
 fn depth_inside(shape: Shape, width: F64, x: F64, y: F64) -> F64 {
   :curve(radius, turn) = shape else return min(width / 2.0 - y.abs(), min(x, length_of(shape) - x))
@@ -58,10 +73,10 @@ fn depth_inside(shape: Shape, width: F64, x: F64, y: F64) -> F64 {
 
 // If a disc stuck out, a bridge that fits on the floor could be ruled out.
 test "a footprint lies inside its track, whatever the size" (shape: Shape, width: Width) {
-  var footprint = Footprint { discs: [], bounds: Bounds {} }
-  footprint.cover(Spot.of(Pose {}), shape, mm(width))
-  expect not footprint.discs.is_empty()
-  for disc in footprint.discs {
+  var discs = List<Disc>()
+  cover(edit discs, Spot.of(Pose {}), shape, mm(width))
+  expect not discs.is_empty()
+  for disc in discs {
     expect 0.0 < disc.radius < depth_inside(shape, mm(width), disc.x, disc.y)
   }
 }
