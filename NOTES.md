@@ -3,7 +3,17 @@
 ## Open questions about the spec
 - Should a joint that overshoots be reported even when each of its ends has some other open end
   that's nearer still? Rule 8 below asks for it, but README.md's rule for gaps doesn't pair them,
-  and that rule is followed. It takes overlapping track, or an overshoot wider than the track.
+  and that rule is followed. Take two ovals, one 50 mm inside the other, that both overshoot by
+  54 mm. The gaps are given as 50 mm, from one oval to the other, and neither 54 mm is given. The
+  open ends and the overlaps are listed. A fourth rule could pair ends that have passed each other.
+- Should the suggestion try every order of a bridge's pieces? It tries one, so on double track it
+  may fill one of two holes, though both would fit with a straight moved past a bend. Trying them
+  all would use up its limit sooner. With U a 180° curve of radius 30, this fills only one:
+  `lay A`, `skip E:right E:left D`, `lay A U:left A`, `skip D E:right E:left`, `lay A`,
+  `spare 2*D 4*E`.
+- Should a bridge be able to start at the third end of a suggested switch? It can't, so if track is
+  missing from both of a missing switch's branches, the suggestion may leave an end open even when
+  the spares would close the layout.
 
 ## Rules that must always hold
 1. Two ends join only when they're in exactly the same place, point opposite ways, and have
@@ -25,7 +35,8 @@
 - The pieces up to each `from` are turned for the fewest misfits between laid pieces, and then for
   the fewest at holes. A misfit comes as late as it can. If it makes no difference, the first piece
   goes down socket first.
-- Where stacked track offers an end several partners, it joins the one that was laid last.
+- Where stacked track offers an end several partners, joints are made in the order of laying: an
+  end joins the latest open one before it. So a ninth curve on a circle of eight has both ends open.
 - A file that lays no pieces is refused.
 - A picture is never saved over the layout's file, or over one with just the same contents, since a
   layout that's piped in may have come from there.

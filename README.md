@@ -19,6 +19,9 @@ The second example's report ends with this, and a sketch:
 To take a suggestion, add its `from` lines to the file, and update your `spare` line. A gap that's
 too small for any piece can't be bridged as it is, so move a few pieces from `lay` to `spare`.
 
+A suggestion that leaves ends open doesn't mean that your spares can't close them. It tries each
+handful of pieces in one order, and no bridge starts from a switch that's only been suggested.
+
 | Option | Meaning |
 |-|-|
 | `-n N`, `--max-pieces N` | the most pieces in one bridge (8) |
@@ -27,7 +30,8 @@ too small for any piece can't be bridged as it is, so move a few pieces from `la
 | `--no-sketch` | don't draw in the terminal |
 
 With no file, it reads standard input. It exits with 0 if the layout closes, 1 if an end is open,
-2 for bad input, and 3 if output couldn't be written.
+2 for bad input, and 3 if output couldn't be written. If the report is cut off, as by `| head`, it
+may stop with 141 before the picture is saved.
 
 ## The layout file
 
@@ -91,9 +95,9 @@ Proved:
   what you had, less what the suggestion uses.
 - A bridge runs between two open ends, and has no more pieces than you allowed. Each of its pieces
   has the shape and the connectors of the spare that it's counted as, and is only face down if it
-  flips. No two bridges of a suggestion start or finish at the same end.
+  flips. No open end is counted for two of a suggestion's bridges.
 - A piece's list of ways to be laid has every way that it can be, or one that lays the same track.
-  Laid in one of those ways, it has its ends where the search expects them.
+  Laid in one of those ways, it's entered and left where the search expects.
 
 The proofs start from the layout as it was read, and stop before anything is put into words or
 drawn. They say nothing about a run that panics, as one would if a coordinate outgrew 64 bits. Those
@@ -103,15 +107,18 @@ Checked on every run: each bridge is followed piece by piece, and has to join bo
 
 Only tested, mostly against a model that shares no code with the program (src/model.tests). It
 draws small sets of straights, curves and switches, with any connectors:
-- Reading the file, working out where each piece's ends are, and the joints and open ends that the
-  report prints.
+- Reading the file, turning its pieces to fit, working out where each piece's ends are, and the
+  joints and open ends that the report prints.
 - That the search misses no bridge that has room, and offers none that runs across track (against
   trying every sequence, up to eight pieces). Longer bridges have only an example.
+- That a switch's third end joins the open end that it's said to.
 - That a whole suggestion, as it's printed, can be laid from the spares and joins the ends that it
   names. Added to the file, it leaves the open ends and gaps that the report promised.
 
 Only tested, in other ways:
 - That the suggestion is the best one (against trying every choice of the bridges that were found).
+- That a run of pieces with a switch in it, once it's taken up, is put back or bettered.
+- That the picture never replaces the layout, however that was read.
 - The order of the gaps, that only a gap of 0 reads as 0 mm, and that an exact offset reads back.
 - That the floor which a piece is taken to cover lies inside the piece, at any size.
 - The rest of the report's text, the overlaps that it notes, and the drawings.

@@ -46,7 +46,7 @@ pub spec fn no_joint_is_missed(ends: [End], partners: [Size?]) -> Bool {
 }
 
 // For each end, returns the index of the end that it joins, or none if it's open. Where track is
-// stacked and several would fit, an end takes the latest, which is the one that it was laid from.
+// stacked and several would fit, an end takes the latest of those before it that are still open.
 pub fn find_partners(ends: [End]) -> List<Size?> {
   claim are_true_joints(ends, result)
   claim no_joint_is_missed(ends, result)
