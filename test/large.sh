@@ -62,5 +62,5 @@ piece P curve 2400 left ends clip clip
 spare 6*S 6*M 6*L 8*R 8*Q 8*P
 END
 yes 'lay Q:left;skip 2*L' | head -n 8 | tr ';' '\n' >> garden
-timeout 60 "$PROGRAM" garden > out || [ $? = 1 ] || { echo 'the garden took over a minute'; exit 1; }
+timeout 60 "$PROGRAM" garden > out || [ $? = 1 ] || { echo 'the garden timed out'; exit 1; }
 expect_text 'Suggestion (the best of those there was time to try)'
