@@ -45,10 +45,13 @@ may stop with 141 before the picture is saved.
     skip A               # leave a hole in the shape of these pieces
     lay 4*E:left
     from 1c lay E:right  # go on from the first piece's end c
+    lift 3 4             # take up the third and fourth pieces
     spare 2*A E          # what you have besides the pieces that are laid
 
 - A piece has ends a and b, and a switch also has c. Pieces are numbered as they're laid, so `3b` is
   an end of the third.
+- `lift` takes up pieces that are laid above it. They're no longer counted or drawn, have no ends
+  and cover no floor. Nothing else moves or is renumbered, and they aren't added to your spares.
 - `ends` gives each end's connector, in that order. A `peg` fits a `socket`, and a `clip` fits a
   `clip`. Unless you say otherwise, a is a socket and the others are pegs.
 - Lay a straight as `A`, and a curve as `E:left` or `E:right`. They're turned so that their

@@ -85,6 +85,7 @@ pub type Floor { side: F64, squares: Map<(Int, Int), List<(Size, Disc)>> }
 pub fn Floor.of(layout: Layout) -> Floor {
   var floor = Floor { side: mm(layout.width), squares: Map() }
   for index, piece in layout.pieces {
+    if piece.is_lifted { continue }
     for disc in Footprint.of(layout, piece).discs {
       square = floor.square_of(disc)
       floor.squares.get_or_insert(square, []).push((index, disc))
@@ -123,6 +124,7 @@ pub fn Floor.piece_under(self, footprint: Footprint) -> Size? {
 pub fn Floor.overlaps(self, layout: Layout) -> List<(Size, Size)> {
   var overlaps = List<(Size, Size)>()
   for index, piece in layout.pieces {
+    if piece.is_lifted { continue }
     if @piece_under(Footprint.of(layout, piece)) is some(other) and other < index {
       overlaps.push((index, other))
     }

@@ -25,6 +25,10 @@ test "track that's stacked or crosses overlaps" {
   expect overlaps_in("lay 2*D 6*E:left D A") == [(8, 0), (9, 1)]
 }
 
+test "a lifted piece covers no floor" {
+  expect overlaps_in("lay 9*E:left; lift {each(1, 9)}").is_empty()
+}
+
 test "parallel track overlaps if it's closer than its width" {
   hairpin = "piece U curve 25 left 180; lay D; skip U:left; lay D"
   expect overlaps_in(hairpin).is_empty()

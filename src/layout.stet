@@ -14,9 +14,10 @@ pub data PieceEnd { piece: Size, index: EndIndex, end: End }
 // People count pieces from 1, so the third piece's far end is "3b".
 pub fn PieceEnd.name(self) -> Text { "{@piece + 1}{end_letter(@index)}" }
 
-// A laid piece has its end a, and one more for each of its routes.
+// A laid piece has its end a, and one more for each of its routes. A lifted piece has none.
 pub spec fn Layout.has_end(self, position: Size, index: EndIndex) -> Bool {
   @pieces.get(position) is some(piece)
+    and not piece.is_lifted
     and @kinds.get(piece.kind) is some(kind)
     and index <= kind.routes.size
 }
@@ -25,7 +26,10 @@ pub spec fn count_named(ends: [PieceEnd], position: Size, index: EndIndex) -> In
   ends.count(end => end.piece == position and end.index == index)
 }
 
-// Every end of every piece, in the order that the pieces were laid.
+// How many pieces are on the floor.
+pub fn Layout.laid_count(self) -> Size { @pieces.count(piece => not piece.is_lifted) }
+
+// Every end of every piece on the floor, in the order that the pieces were laid.
 pub fn Layout.ends(self) -> List<PieceEnd> {
   claim every position: Size {
     every index: EndIndex {
@@ -41,7 +45,7 @@ pub fn Layout.ends(self) -> List<PieceEnd> {
       }
     }
 
-    ends.append(@ends_of(piece, done))
+    if not piece.is_lifted { ends.append(@ends_of(piece, done)) }
   }
 
   ends

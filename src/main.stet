@@ -43,6 +43,7 @@ fn read_layout(bytes: [u8]) -> Layout {
   text = bytes.utf8() else fail bad_input("the layout isn't UTF-8 text")
   layout = reader.parse(text) catch e { fail bad_input("line {e.line_number}: {e.message}") }
   if layout.pieces.is_empty() { fail bad_input("the layout lays no pieces") }
+  if layout.laid_count() == 0 { fail bad_input("the layout lifts all of its pieces") }
   layout
 }
 

@@ -106,6 +106,8 @@ test "input that can't be used is refused" with scenarios {
   with_tool(() => {
     expect run_command("x") == refusal("\"x\": no such file or folder")
     expect run_command("", input: wooden) == refusal("the layout lays no pieces")
+    expect run_command("", input: wooden + "lay A\nlift 1")
+      == refusal("the layout lifts all of its pieces")
     expect run_command("", input: "\nlay A")
       == refusal("line 2: no piece called 'A' has been defined above this line")
     write_file("binary", [u8(0xff)])
@@ -362,6 +364,42 @@ test "ends that point the same way have a gap if nothing faces them" with scenar
         exactly 0 mm east and 404 mm north
 
     The spares make no bridge of up to 8 pieces.
+
+    """)
+}
+
+test "lifted pieces have no ends, and their numbers aren't used again" with scenarios {
+  layout = """
+    piece A straight 144
+    piece E curve 202 left flips
+    lay 2*A 4*E:left 2*A 4*E:left
+    lift 7 8
+    from 6b lay A
+    spare A
+    """
+  expect_report(layout, """
+    The layout doesn't close: 11 pieces, 10 joints, 2 open ends.
+
+    Ends that meet:
+      1a=12b  1b=2a  2b=3a  3b=4a  4b=5a  5b=6a  6b=13a  9b=10a
+      10b=11a  11b=12a
+
+    Open ends:
+      9a: socket of E at (0, 404), facing east
+      13b: peg of A at (144, 404), facing west
+
+    Gaps:
+      9a to 13b: 144 mm apart
+        exactly 144 mm east and 0 mm north
+
+    Bridges, if you build just one:
+      9a to 13b (1 way)
+        from 9a lay A
+
+    Suggestion:
+      from 9a lay A  # joins 13b
+      That takes 1 piece, and closes the layout exactly.
+      Still spare after that: nothing
 
     """)
 }

@@ -26,6 +26,11 @@ test "the picture says when there are too many bridges to draw" {
   expect picture.count("<use ") == 42 and picture.contains("(40 of 41 single bridges are drawn)")
 }
 
+test "a piece that the file lifts isn't drawn, and the others keep their numbers" {
+  picture = picture_of("lay A D A; lift 2; spare 2*A1")
+  expect not picture.contains(">2 D<") and picture.contains(">3 A<") and picture.contains(">4 A1<")
+}
+
 test "north is up" { expect picture_of("lay 4*E:left").contains(`cy="-404.00"`) }
 
 test "a piece's name can't add markup" {

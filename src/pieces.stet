@@ -31,8 +31,9 @@ pub data Way {
   exit_connector: Connector,
 }
 
-// A piece on the floor. Its origin is at end a, and points into the piece.
-pub data Piece { kind: Size, origin: Pose, is_flipped: Bool }
+// A piece that has been laid. Its origin is at end a, and points into the piece. Once it's lifted
+// it's no part of the track, and is only kept so that later pieces keep their numbers.
+pub data Piece { kind: Size, origin: Pose, is_flipped: Bool, is_lifted: Bool = false }
 
 pub fn end_letter(index: EndIndex) -> Str { ["a", "b", "c"][index] }
 

@@ -12,8 +12,13 @@ type Problem { message: Text }
 
 pub const max_repeats = 1000
 
-// The chain has the pieces since the last `from`, which aren't in the layout yet.
-type Reader { layout: Layout = Layout {}, chain: Chain = Chain {} }
+// The chain has the pieces since the last `from`, which aren't in the layout yet. A `lift` line
+// doesn't end it, since that could change how its pieces are turned.
+type Reader {
+  layout: Layout = Layout {},
+  chain: Chain = Chain {},
+  is_lifted: List<Bool> = [],  // for each piece that's laid so far, in the layout or the chain
+}
 
 // The words of a line that haven't been read yet.
 type Words { rest: [Str] }
@@ -29,6 +34,7 @@ pub fn parse(text: Str) -> Layout {
   }
 
   reader.chain.lay_in(edit reader.layout)
+  for index, is_lifted in reader.is_lifted { reader.layout.pieces[index].is_lifted = is_lifted }
   reader.layout
 }
 
@@ -40,12 +46,13 @@ fn Reader.read_line(edit self, line: [Str]) {
     "spare" => for word in words.all_left("pieces, such as 4*A") { @add_spares(word) }
     "lay" => @follow_all(edit words, is_laid: true)
     "skip" => @follow_all(edit words, is_laid: false)
+    "lift" => for word in words.all_left("pieces' numbers, such as 3 4") { @lift(word) }
     "from" => {
       @chain.lay_in(edit @layout)
       @chain = Chain { start: @find_end(words.next("an end, such as 3c")) }
       if words.accept("lay") { @follow_all(edit words, is_laid: true) }
     }
-    other => fail expected("piece, width, spare, lay, skip or from", other)
+    other => fail expected("piece, width, spare, lay, skip, lift or from", other)
   }
 
   if words.rest.first() is some(extra) { fail expected("the end of the line", extra) }
@@ -72,6 +79,22 @@ fn Reader.follow_all(edit self, edit words: Words, is_laid: Bool) {
 fn Reader.follow(edit self, word: Str, is_laid: Bool) {
   (count, way_word) = split_count(word)
   @chain.links.grow_by(count, Link { choices: @find_ways(way_word), is_laid })
+  if is_laid { @is_lifted.grow_by(count, false) }
+}
+
+fn Reader.lift(edit self, word: Str) {
+  if word.parse_digits(10) is some(number) and 1 <= number <= @is_lifted.size {
+    @refuse_if_lifted(Int(number))
+    @is_lifted[Int(number) - 1] = true
+  } else {
+    fail expected("the number of a piece that's already laid", word)
+  }
+}
+
+fn Reader.refuse_if_lifted(self, number: Int) {
+  if @is_lifted[number - 1] {
+    fail Problem { message: "piece {number} has already been lifted" }
+  }
 }
 
 fn Reader.find_kind(self, name: Str) -> Size {
@@ -94,6 +117,7 @@ fn Reader.find_ways(self, word: Str) -> Choices {
 fn Reader.find_end(self, word: Str) -> End {
   number = word.trim_chars(ascii_set("abc")).parse_digits(10)
   if number is some(n) and 1 <= n <= @layout.pieces.size {
+    @refuse_if_lifted(Int(n))
     for index, end in @layout.pieces[Int(n) - 1].ends(@layout.kinds) {
       if word == "{n}{end_letter(index)}" { return end }
     }

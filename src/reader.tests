@@ -81,7 +81,8 @@ test "skip leaves a hole where its pieces would be" {
 }
 
 test "a mistake is reported with its line" {
-  expect mistake_in("go A") == "8: expected piece, width, spare, lay, skip or from, but found 'go'"
+  expect mistake_in("go A")
+    == "8: expected piece, width, spare, lay, skip, lift or from, but found 'go'"
   expect mistake_in("width 4.9") == "8: track is at least 5 mm wide"
   expect mistake_in("lay") == "8: expected pieces, such as A 4*E:left, but the line ends"
   expect mistake_in("lay A;;lay Z") == "10: no piece called 'Z' has been defined above this line"
@@ -108,8 +109,38 @@ test "from has to name an end that exists" {
     == "9: expected an end of a piece that's already laid, such as 1a, but found '{word}'"
 }
 
+test "lift has to name pieces that are laid above it, and are still there" {
+  word = each("0", "3", "1a", "-1", "2*1", "A", "99999999999999999999")
+  expect mistake_in("lay A; skip A; lay A; lift {word}; lay A")
+    == "11: expected the number of a piece that's already laid, but found '{word}'"
+  expect mistake_in("lay A; lift") == "9: expected pieces' numbers, such as 3 4, but the line ends"
+  expect mistake_in("lay 2*A; lift 2 2") == "9: piece 2 has already been lifted"
+  expect mistake_in("lay 2*A; lift 2; {each("lift 1 2", "from 2a", "from 2b lay A")}")
+    == "10: piece 2 has already been lifted"
+  expect mistake_in("lay 2*A; from 2b; lift 2; lay A; lift 3") == "none"
+}
+
+test "a lift line changes nothing but the piece that it names" (seed: u64) {
+  var rng = random.new(seed)
+  var model = Model.draw(edit rng)
+  model.free_the_tip(edit rng)
+  model.lay_some(edit rng, rng.between(1, 4))
+  above = copy model.file
+  index = rng.below(model.laid.size)
+  model.lay_some(edit rng, rng.between(1, 4))
+  model.add_spare(model.laid[index].move.mold)
+
+  var expected = parse(model.file)
+  expected.pieces[index].is_lifted = true
+  expect parse("{above}lift {index + 1}\n{model.file[above.size..]}") == expected
+}
+
+test "a piece above a lift line is still turned to fit those below it" {
+  expect is_joined_on(wooden_layout("lay 2*A; lift 1; lay L:ba"), 2)
+}
+
 test "a damaged file is read or refused, with no panic" (position: u16, noise: Text) {
-  text = wooden + "spare 2*A\nlay L:ab 2*E:left\nfrom 1c\nskip A\n"
+  text = wooden + "spare 2*A\nlay L:ab 2*E:left\nfrom 1c\nskip A\nlift 2 3\n"
   at = Int(position) % text.size
   _ = parse("{text[..at]}{noise}{text[at + 1..]}") catch _ { Layout {} }
 }

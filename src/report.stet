@@ -18,7 +18,7 @@ pub fn findings(layout: Layout, survey: Survey) -> Text {
     "The layout doesn't close"
   }
 
-  pieces = piece_count(layout.pieces.size)
+  pieces = piece_count(layout.laid_count())
   joints = survey.joints.size.with_noun("joint", "joints")
   open = survey.open.size.with_noun("open end", "open ends")
 

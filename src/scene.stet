@@ -20,7 +20,9 @@ pub data Overlay { added: List<Stretch>, markers: List<Marker> }
 // A chord of this many radians is within a thousandth of the radius from its arc.
 const chord_angle = 0.08
 
-pub fn laid_track(layout: Layout) -> List<Stretch> { stretches(layout, layout.pieces, 1) }
+pub fn laid_track(layout: Layout) -> List<Stretch> {
+  stretches(layout, layout.pieces, 1).filter(each => not layout.pieces[each.number - 1].is_lifted)
+}
 
 // `open` is what's open before the bridges are built.
 pub fn Overlay.of(layout: Layout, open: [PieceEnd], bridges: [Bridge]) -> Overlay {

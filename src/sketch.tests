@@ -23,6 +23,10 @@ test "laid track is dotted, suggested track is marked, and ends are labeled" {
     """
 }
 
+test "a lifted piece isn't drawn" {
+  expect sketch_of("lay A 2*E:left; lift 2 3") == sketch_of("lay A")
+}
+
 test "north is up" {
   rows = sketch_of("lay A 2*E:left").trim().lines()
   expect rows[0].contains("3b") and rows[rows.size - 2].contains("1a")
