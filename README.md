@@ -27,6 +27,7 @@ handful of pieces in one order, and no bridge starts from a switch that's only b
 | `-n N`, `--max-pieces N` | the most pieces in one bridge (8) |
 | `-w N`, `--ways N` | how many bridges to show for each pair of ends (3) |
 | `--svg FILE` | save a picture of the layout, the suggestion and the bridges |
+| `--save FILE` | save the layout with the suggestion taken |
 | `--no-sketch` | don't draw in the terminal |
 
 With no file, it reads standard input. It exits with 0 if the layout closes, 1 if an end is open,

@@ -1,5 +1,6 @@
-// The command: it reads a layout, prints what it finds, and may save a picture.
+// The command: it reads a layout, prints what it finds, and may save a picture and a new layout.
 import cli
+import file_details
 import io
 import system
 import ./advice { Advice }
@@ -8,6 +9,7 @@ import ./layout { Layout }
 import ./picture
 import ./reader
 import ./report
+import ./saving
 import ./scene { Overlay, laid_track }
 import ./sketch
 import ./survey { Survey }
@@ -18,13 +20,18 @@ data Options {
   max_pieces: Count = 8,  // the most pieces in one bridge
   ways: Count = 3,        // how many bridges to show for each pair of ends
   svg: cli.File?,         // save a picture of the layout and of each bridge
+  save: cli.File?,        // save the layout with the suggestion taken
   no_sketch: Bool,        // don't draw in the terminal
 }
 
 type Count = Int where it >= 1
 
 Options is cli.Cli {
-  file as "FILE", max_pieces as "-n --max-pieces N", ways as "-w --ways N", svg as "--svg FILE"
+  file as "FILE",
+  max_pieces as "-n --max-pieces N",
+  ways as "-w --ways N",
+  svg as "--svg FILE",
+  save as "--save FILE"
 }
 
 table Outcome | exit_code: u8 {
@@ -34,13 +41,17 @@ table Outcome | exit_code: u8 {
   lost_output | 3
 }
 
-// Nothing is saved until it's known not to replace the layout.
-claim before io.save(_, _) { last holds_layout(_, _, _) returned false }
+table Output | option: Str | noun: Str {
+  picture    | "--svg"     | "picture"
+  new_layout | "--save"    | "layout"
+}
+
+// No file is saved until it's known not to be the layout.
+claim before io.save(path, _) { last holds_layout(path, _, _) returned false }
 
 type Failure { outcome: Outcome, message: Text }
 
-fn read_layout(bytes: [u8]) -> Layout {
-  text = bytes.utf8() else fail bad_input("the layout isn't UTF-8 text")
+fn read_layout(text: Str) -> Layout {
   layout = reader.parse(text) catch e { fail bad_input("line {e.line_number}: {e.message}") }
   if layout.pieces.is_empty() { fail bad_input("the layout lays no pieces") }
   if layout.laid_count() == 0 { fail bad_input("the layout lifts all of its pieces") }
@@ -56,22 +67,40 @@ fn print(text: Str) {
 }
 
 // A layout that was piped in has no file to compare, so this goes by the contents too.
-fn holds_layout(output: cli.File, input: cli.File?, bytes: [u8]) -> Bool {
-  if input is some(file) and io.is_same_file(file.path(), output.path()) { return true }
-  stat = io.stat(output.path()) else return false
-  stat.kind is :file and stat.size == bytes.size and io.read(output.path()) == bytes
+fn holds_layout(path: Path, input: cli.File?, bytes: [u8]) -> Bool {
+  if input is some(file) and io.is_same_file(file.path(), path) { return true }
+  stat = io.stat(path) else return false
+  stat.kind is :file and stat.size == bytes.size and io.read(path) == bytes
 }
 
-fn unsaved(reason: io.Error) -> Failure {
-  Failure { outcome: :lost_output, message: "the picture wasn't saved: {reason}" }
+fn refuse_to_overwrite(output: Output, path: Path, input: cli.File?, bytes: [u8]) {
+  is_layout = holds_layout(path, input, bytes) catch e { fail unsaved(output, e) }
+  if is_layout { fail bad_input("{output.option} would overwrite the layout") }
+}
+
+// The file needn't exist yet, and a save would follow a link to it even then.
+fn name_one_file(first: Path, second: Path) -> Bool {
+  one = file_details.resolve_link(first)
+  other = file_details.resolve_link(second)
+  io.is_same_file(one, other) or (io.is_within(one, other) and io.is_within(other, one))
+}
+
+fn unsaved(output: Output, reason: io.Error) -> Failure {
+  Failure { outcome: :lost_output, message: "the {output.noun} wasn't saved: {reason}" }
 }
 
 fn run(options: Options) -> Outcome {
   bytes = io.reader_or_stdin(options.file?.path()).read_all() catch e { fail bad_input("{e}") }
-  layout = read_layout(bytes)
-  if options.svg is some(output) {
-    is_layout = holds_layout(output, options.file, bytes) catch e { fail unsaved(e) }
-    if is_layout { fail bad_input("--svg would overwrite the layout") }
+  source = bytes.utf8() else fail bad_input("the layout isn't UTF-8 text")
+  layout = read_layout(source)
+
+  picture_path = options.svg?.path()
+  layout_path = options.save?.path()
+  if picture_path is some(path) { refuse_to_overwrite(:picture, path, options.file, bytes) }
+  if layout_path is some(path) { refuse_to_overwrite(:new_layout, path, options.file, bytes) }
+  if picture_path is some(first) and layout_path is some(second) {
+    is_shared = name_one_file(first, second) catch e { fail unsaved(:new_layout, e) }
+    if is_shared { fail bad_input("--svg and --save name the same file") }
   }
 
   survey = Survey.of(layout.ends())
@@ -84,8 +113,17 @@ fn run(options: Options) -> Outcome {
     print(sketch.draw(laid_track(layout), Overlay.of(layout, survey.open, advice.plan.bridges)))
   }
 
-  if options.svg is some(file) {
-    io.save(file.path(), picture.draw(layout, survey.open, advice)) catch e { fail unsaved(e) }
+  if picture_path is some(path) {
+    io.save(path, picture.draw(layout, survey.open, advice)) catch e { fail unsaved(:picture, e) }
+  }
+
+  if layout_path is some(path) {
+    if advice.plan.is_empty() {
+      io.print_error("toytrack: there's no suggestion, so nothing was saved for --save")
+    } else {
+      text = saving.layout_file(source, layout, advice.plan)
+      io.save(path, text) catch e { fail unsaved(:new_layout, e) }
+    }
   }
 
   if survey.open.is_empty() { :closed } else { :open }

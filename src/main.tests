@@ -67,7 +67,7 @@ test "the picture is saved, but never over the layout" with scenarios {
   })
 }
 
-test "no run changes the layout, however it's read and the picture is named" with scenarios {
+test "no run changes the layout, however it's read and the output is named" with scenarios {
   with_tool(() => {
     layout = read_file("oval") else panic("with_tool writes it")
     main_host().edit_disk(disk => {
@@ -79,9 +79,10 @@ test "no run changes the layout, however it's read and the picture is named" wit
 
     file = each("", "oval", "link", "twin")
     input = if file.is_empty() { layout } else { "" }
-    result = run_command("{file} --svg {each("oval", "./oval", "link", "twin")}", input)
+    option = each("--svg", "--save")
+    result = run_command("{file} {option} {each("oval", "./oval", "link", "twin")}", input)
     expect read_file("oval") == layout
-    expect result == refusal("--svg would overwrite the layout")
+    expect result == refusal("{option} would overwrite the layout")
   })
 }
 
@@ -91,6 +92,44 @@ test "an earlier picture is replaced, even if it's as long as the layout" with s
     write_file("oval.svg", "x".repeat(each(0, layout.size, layout.size + 1)))
     expect run_command("--svg oval.svg", input: layout).exit_code == 1
     expect read_file("oval.svg") is some(picture) and picture.starts_with("<svg ")
+  })
+}
+
+test "the layout is saved with the suggestion taken, and the report is the same" with scenarios {
+  with_tool(() => {
+    expect run_command("oval --save fixed --svg oval.svg") == run_command("oval")
+    expect read_file("fixed")
+      == wooden + "lay 4*E:left D 4*E:left\nfrom 1a lay A1 2*A2  # joins 9b\n"
+    expect read_file("oval.svg") is not none and run_command("fixed").exit_code == 0
+
+    lost = run_command("oval --save no/folder")
+    expect lost.exit_code == 3 and lost.stderr.starts_with("toytrack: the layout wasn't saved")
+  })
+}
+
+test "with no suggestion, nothing is saved" with scenarios {
+  with_tool(() => {
+    write_file("fixed", "an earlier one")
+    arguments = each("circle", "oval -n 2")
+    expect run_command("{arguments} --save fixed") == CommandResult {
+      ..run_command(arguments),
+      stderr: "toytrack: there's no suggestion, so nothing was saved for --save\n",
+    }
+
+    expect read_file("fixed") == "an earlier one"
+  })
+}
+
+test "the picture and the new layout can't share a file, even one that's new" with scenarios {
+  with_tool(() => {
+    earlier: Text? = each(none, "an earlier one")
+    if earlier is some(text) { write_file("out", text) }
+    main_host().edit_disk(disk => {
+      with Fs, Disk, FileInfo, FileControl = edit disk { file_details.make_symlink("out", "link") }
+    })
+
+    result = run_command("oval --svg {each("out", "link")} --save {each("out", "./out", "link")}")
+    expect result == refusal("--svg and --save name the same file") and read_file("out") == earlier
   })
 }
 

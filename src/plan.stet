@@ -12,6 +12,8 @@ pub data Plan {
   is_best: Bool,  // no other choice among the candidates is better
 }
 
+pub fn Plan.is_empty(self) -> Bool { @bridges.is_empty() }
+
 // A candidate, with what's worked out about it once.
 data Option { bridge: Bridge, cost: Cost, footprint: Footprint }
 

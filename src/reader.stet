@@ -26,7 +26,7 @@ type Words { rest: [Str] }
 pub fn parse(text: Str) -> Layout {
   var reader = Reader {}
   for index, line in text.trim_prefix("\u{feff}").lines() {
-    words = line.cut('#').0.words().list()
+    words = words_in(line)
     if words.is_empty() { continue }
     reader.read_line(words) catch problem {
       fail Mistake { line_number: index + 1, message: problem.message }
@@ -37,6 +37,10 @@ pub fn parse(text: Str) -> Layout {
   for index, is_lifted in reader.is_lifted { reader.layout.pieces[index].is_lifted = is_lifted }
   reader.layout
 }
+
+fn words_in(line: Str) -> List<Str> { line.cut('#').0.words().list() }
+
+pub fn is_spare_line(line: Str) -> Bool { words_in(line).first() == "spare" }
 
 fn Reader.read_line(edit self, line: [Str]) {
   var words = Words { rest: line }

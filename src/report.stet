@@ -86,6 +86,11 @@ fn alternative_lines(layout: Layout, alternatives: Alternatives) -> List<Text> {
   lines
 }
 
+// The lines of a layout file that carry out the plan.
+pub fn plan_lines(layout: Layout, plan: Plan) -> List<Text> {
+  plan.bridges.map(bridge => "{bridge_line(layout, bridge)}  # joins {names(bridge.ends()[1..])}")
+}
+
 // What's left open is found by surveying the layout afresh, with the plan's pieces in it.
 fn plan_text(layout: Layout, plan: Plan) -> Text {
   title = if plan.is_best {
@@ -94,8 +99,6 @@ fn plan_text(layout: Layout, plan: Plan) -> Text {
     "Suggestion (the best of those there was time to try)"
   }
 
-  lines =
-    plan.bridges.map(bridge => "{bridge_line(layout, bridge)}  # joins {names(bridge.ends()[1..])}")
   built = plan.applied_to(layout)
   survey = Survey.of(built.ends())
   outcome = if survey.open.is_empty() {
@@ -104,7 +107,7 @@ fn plan_text(layout: Layout, plan: Plan) -> Text {
     "leaves {survey.open.size.with_noun("open end", "open ends")}"
   }
 
-  section(title, lines)
+  section(title, plan_lines(layout, plan))
     + "  That takes {piece_count(built.pieces.size - layout.pieces.size)}, and {outcome}.\n"
     + "  Still spare after that: {spares_text(built)}\n"
     + section("Ends still open", survey.open.map(end => open_end_line(built, end)))
@@ -118,7 +121,7 @@ fn spares_text(layout: Layout) -> Text {
   if spares.is_empty() { "nothing" } else { spares.join(" ") }
 }
 
-fn counted(count: Int, word: Str) -> Text {
+pub fn counted(count: Int, word: Str) -> Text {
   if count == 1 { word } else { "{count}*{word}" }
 }
 

@@ -31,6 +31,17 @@ expect_exit 2 "$PROGRAM" --svg circle < circle
 expect_text err 'would overwrite the layout'
 expect_text circle 'lay 8*E:left'
 
+expect_exit 1 "$PROGRAM" arc --svg ././arc.svg --save fixed
+expect_exit 0 "$PROGRAM" fixed
+expect_exit 3 "$PROGRAM" arc --svg arc.svg --save no/folder
+
+mkdir folder
+ln -s ../new folder/link
+for name in new ./new folder/../new "$PWD/new" folder/link; do
+  expect_exit 2 "$PROGRAM" arc --svg new --save "$name"
+  expect_text err 'name the same file'
+done
+
 expect_exit 2 "$PROGRAM" missing
 expect_text err 'no such file or folder'
 

@@ -1,0 +1,50 @@
+import ./advice { Advice }
+import ./floor { Floor }
+import ./survey { Survey }
+
+fn saved(source: Str) -> Text {
+  layout = reader.parse(source)
+  open = Survey.of(layout.ends()).open
+  layout_file(source, layout, Advice.of(layout, Floor.of(layout), open, 1, 1).plan)
+}
+
+const seven_curves = "piece E curve 202 left\nlay 7*E:left\n"
+
+test "the owner's lines are kept as they were, less the spare lines" {
+  source = """
+    \u{feff}# spare E, in the attic
+    piece E  curve 202 left
+    \t spare 2*E  # in the box
+
+    piece spare straight 5
+      lay 7*E:left # spare E
+    spare spare
+    # That's all.
+    """
+  expect saved(source) == """
+    \u{feff}# spare E, in the attic
+    piece E  curve 202 left
+
+    piece spare straight 5
+      lay 7*E:left # spare E
+    # That's all.
+    from 1a lay E:right  # joins 7b
+    spare E spare
+
+    """
+}
+
+test "there's no spare line if nothing is left" {
+  expect saved("{seven_curves}spare E") == "{seven_curves}from 1a lay E:right  # joins 7b\n"
+}
+
+test "the added lines end as the owner's do" {
+  source = "{seven_curves}spare 2*E\n"
+  expect saved(source.replace("\n", "\r\n")) == saved(source).replace("\n", "\r\n")
+}
+
+test "any number of spares reads back" {
+  extra = each(0, 1, 2, 999, 1000)
+  layout = reader.parse(saved("{seven_curves}spare 1000*E 1000*E\nspare {extra}*E"))
+  expect layout.kinds[0].spare == 1999 + extra and layout.laid_count() == 8
+}
