@@ -327,6 +327,50 @@ pub fn Model.survey(self) -> (List<Text>, List<Named>) {
   (joints, open)
 }
 
+// The number of the piece that has an end such as "12b".
+pub fn number_in(name: Str) -> Int {
+  name[..name.size - 1].to_int() else panic("{name} is no end")
+}
+
+// Whether the numbered pieces make runs: each has no switch, and has one open end and one joint
+// with a piece that stays.
+fn Model.are_runs(self, numbers: [Int], joints: [(Int, Int)], open: [Int]) -> Bool {
+  for number in numbers {
+    var run = Set.of([number])
+    for _ in numbers {
+      for (one, other) in joints {
+        if run.has(one) and numbers.has(other) { run.add(other) }
+      }
+    }
+
+    if @laid[number - 1].move.ends.size == 3
+        or open.count(piece => run.has(piece)) != 1
+        or joints.count(((one, other)) => run.has(one) and not run.has(other)) != 1 {
+      return false
+    }
+  }
+
+  true
+}
+
+// Tries every set of up to this many pieces, and returns the numbers of those that may be lifted.
+pub fn Model.liftable_sets(self, max_pieces: Int) -> List<List<Int>> {
+  (named_joints, open_ends) = @survey()
+  var joints = List<(Int, Int)>()
+  for joint in named_joints {
+    [one, other] = joint.split('=').map(name => number_in(name)) else panic("{joint} is no joint")
+    joints.extend([(one, other), (other, one)])
+  }
+
+  var sets: List<List<Int>> = [[]]
+  for number in 1..=@laid.size {
+    sets.append(sets.filter(set => set.size < max_pieces).map(set => set + [number]))
+  }
+
+  open = open_ends.map(end => number_in(end.name))
+  sets.filter(set => not set.is_empty() and @are_runs(set, joints, open))
+}
+
 // A walk with up to four holes. The owner may lack a piece for one, or have others that would do.
 pub fn model_with_holes(seed: u64) -> Model {
   var rng = random.new(seed)

@@ -1,0 +1,53 @@
+// Lists the pieces that may be lifted together. They come up in runs. A run starts at an open end,
+// has no switch, and stops at a piece that stays, whose end it lays bare.
+import ./layout { Layout, PieceEnd }
+import ./pieces { EndIndex }
+import ./survey { Survey }
+
+pub type Runs {
+  open: List<PieceEnd>,
+  // For each end from which its piece can be lifted, the end that's then laid bare.
+  beyond: Map<(Size, EndIndex), PieceEnd>,
+}
+
+// Some runs, in the order of the open ends that they start at. By default there are none.
+pub data Lift {
+  pieces: List<Size> = [],
+  last_bare: PieceEnd? = none,  // where the last run stops
+  next_open: Size = 0,          // the index of the first open end after the last run's
+}
+
+pub fn Runs.of(layout: Layout, survey: Survey) -> Runs {
+  var beyond = Map<(Size, EndIndex), PieceEnd>()
+  for joint in survey.joints {
+    for (far, bare) in [(joint.first, joint.second), (joint.second, joint.first)] {
+      if layout.kinds[layout.pieces[far.piece].kind].is_switch() { continue }
+      beyond[(far.piece, 1 - far.index)] = bare
+    }
+  }
+
+  Runs { open: survey.open, beyond }
+}
+
+// The lifts that take one more piece, in the last run or in a new one after it. Growing the empty
+// lift again and again reaches each lift just once.
+pub fn Runs.grow(self, lift: Lift) -> List<Lift> {
+  var grown = List<Lift>()
+  if lift.last_bare is some(end) and @lift_from(end, lift, lift.next_open) is some(longer) {
+    grown.push(longer)
+  }
+
+  for index in lift.next_open..@open.size {
+    if @lift_from(@open[index], lift, index + 1) is some(wider) { grown.push(wider) }
+  }
+
+  grown
+}
+
+fn Runs.lift_from(self, end: PieceEnd, lift: Lift, next_open: Size) -> Lift? {
+  bare = try @beyond.get((end.piece, end.index))
+
+  // Runs from the two ends of one stretch have to leave a piece between them.
+  if lift.pieces.has(bare.piece) { return none }
+  Lift { pieces: lift.pieces + [end.piece], last_bare: bare, next_open }
+}
