@@ -37,7 +37,7 @@ pub fn Bridge.count_of(self, kind: Int) -> Size { @ways.count(way => way.kind ==
 // All of the open ends that the bridge joins.
 pub fn Bridge.ends(self) -> List<PieceEnd> { [@start, @finish] + @also_joins }
 
-fn Bridge.joins(self, end: PieceEnd) -> Bool {
+pub fn Bridge.joins(self, end: PieceEnd) -> Bool {
   end == @start or end == @finish or @also_joins.has(end)
 }
 

@@ -2,14 +2,15 @@
 import ./allotment { Allotment, used }
 import ./bridge { Bridge, Cost, no_end_is_shared }
 import ./floor { Footprint }
-import ./layout { Layout }
+import ./layout { Layout, PieceEnd }
 
 // How many comparisons of bridges may go into improving on the first plan.
 const usual_effort = 20_000_000
 
 pub data Plan {
   bridges: List<Bridge>,
-  is_best: Bool,  // no other choice among the candidates is better
+  is_best: Bool,   // no other choice among the candidates is better
+  spent: Int = 0,  // the effort that went into choosing it
 }
 
 pub fn Plan.is_empty(self) -> Bool { @bridges.is_empty() }
@@ -24,23 +25,34 @@ type Draft { allotment: Allotment, chosen: List<Size> = [], cost: Cost = (0, 0, 
 // that those bridges' switches join.
 data Prospect { bridges: Int = 0, branches: Int = 0 }
 
+// An end that the plan has to join, and the index of the last option that joins it.
+data Duty { end: PieceEnd, last_option: Size? }
+
 spec fn Draft.is_drawn_from(self, options: [Option]) -> Bool {
   @chosen.size == @allotment.bridges.size and every at, index in @chosen {
     index < options.size and @allotment.bridges[at] == options[index].bridge
   }
 }
 
-pub fn choose(layout: Layout, candidates: [Bridge], effort: Size = usual_effort) -> Plan {
+// The plan joins all of the ends in `must_join`, or else it has no bridges.
+pub fn choose(
+  layout: Layout,
+  candidates: [Bridge],
+  effort: Size = usual_effort,
+  must_join: [PieceEnd] = [],
+) -> Plan {
   claim every index, kind in layout.kinds { used(result.bridges, index) <= kind.spare }
   claim every bridge in result.bridges { candidates.has(bridge) }
   claim no_end_is_shared(result.bridges)
 
-  plan = backtrack(layout, candidates, effort)
+  plan = backtrack(layout, candidates, effort, must_join)
   if plan.is_best or candidates.all(bridge => bridge.also_joins.is_empty()) { return plan }
 
   // Bridges that join a third end are tried first, and may have used up the effort to no purpose.
-  plain = backtrack(layout, candidates.filter(bridge => bridge.also_joins.is_empty()), effort)
-  if plain.cost(layout) < plan.cost(layout) { Plan { ..plain, is_best: false } } else { plan }
+  two_ended = candidates.filter(bridge => bridge.also_joins.is_empty())
+  plain = backtrack(layout, two_ended, effort, must_join)
+  bridges = if plain.cost(layout) < plan.cost(layout) { plain.bridges } else { plan.bridges }
+  Plan { bridges, is_best: false, spent: plan.spent + plain.spent }
 }
 
 fn Plan.cost(self, layout: Layout) -> Cost {
@@ -58,7 +70,7 @@ fn minus(first: Cost, second: Cost) -> Cost {
 }
 
 // The first descent is greedy, and always runs to the end.
-fn backtrack(layout: Layout, candidates: [Bridge], effort: Size) -> Plan {
+fn backtrack(layout: Layout, candidates: [Bridge], effort: Size, must_join: [PieceEnd]) -> Plan {
   claim every index, kind in layout.kinds { used(result.bridges, index) <= kind.spare }
   claim every bridge in result.bridges { candidates.has(bridge) }
   claim no_end_is_shared(result.bridges)
@@ -66,6 +78,9 @@ fn backtrack(layout: Layout, candidates: [Bridge], effort: Size) -> Plan {
   options = options_for(layout, candidates)
   prospects = prospects_from_each(options)
   most_ends = Set.of(candidates.flat_map(bridge => bridge.ends())).size
+  duties = must_join.map(end => {
+    Duty { end, last_option: options.find_last_where(option => option.bridge.joins(end)) }
+  })
 
   var draft = Draft { allotment: Allotment.new(layout.kinds) }
   var best = List<Bridge>(), best_cost: Cost = (0, 0, 0), next = 0, spent = 0
@@ -76,14 +91,14 @@ fn backtrack(layout: Layout, candidates: [Bridge], effort: Size) -> Plan {
     invariant no_end_is_shared(best) and every bridge in best { candidates.has(bridge) }
 
     hope = draft.least_cost_with(prospects[next], most_ends)
-    if next < options.size and hope < best_cost {
+    if next < options.size and hope < best_cost and draft.can_still_do(duties, next) {
       spent += 1 + draft.chosen.size
       draft.add_if_possible(options, next)
       next += 1
       continue
     }
 
-    if draft.cost < best_cost {
+    if draft.cost < best_cost and must_join.all(end => draft.joins(end)) {
       best = draft.allotment.bridges
       best_cost = draft.cost
     }
@@ -92,7 +107,7 @@ fn backtrack(layout: Layout, candidates: [Bridge], effort: Size) -> Plan {
     next = draft.remove_last(options) + 1
   }
 
-  Plan { bridges: best, is_best: draft.chosen.is_empty() }
+  Plan { bridges: best, is_best: draft.chosen.is_empty(), spent }
 }
 
 // Keeps the options for each starting end together, with the cheapest first.
@@ -133,6 +148,12 @@ fn Draft.least_cost_with(self, prospect: Prospect, most_ends: Int) -> Cost {
   more_ends = min(2 * min(prospect.bridges, ends_left / 2) + prospect.branches, ends_left)
   fewest_bridges = max(more_ends - prospect.branches, 0) / 2
   plus(@cost, (-more_ends, 0, fewest_bridges))
+}
+
+fn Draft.joins(self, end: PieceEnd) -> Bool { @allotment.bridges.any(bridge => bridge.joins(end)) }
+
+fn Draft.can_still_do(self, duties: [Duty], next: Size) -> Bool {
+  duties.all(duty => (duty.last_option is some(last) and last >= next) or @joins(duty.end))
 }
 
 fn Option.conflicts_with(self, other: Option) -> Bool {

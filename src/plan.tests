@@ -1,3 +1,4 @@
+import random
 import ./floor { Floor }
 import ./model { model_with_holes }
 import ./reader
@@ -114,11 +115,21 @@ fn can_add(layout: Layout, taken: [Bridge], bridge: Bridge) -> Bool {
   not covered.overlaps(Footprint.of_all(layout, bridge.pieces()))
 }
 
-fn best_of_every_choice(layout: Layout, taken: [Bridge], rest: [Bridge]) -> (Int, Int, Int) {
-  var best = score_of(layout, taken)
+fn joins_all(bridges: [Bridge], ends: [PieceEnd]) -> Bool {
+  joined = bridges.flat_map(each => [each.start, each.finish] + each.also_joins)
+  ends.all(end => joined.has(end))
+}
+
+fn best_of_every_choice(
+  layout: Layout,
+  taken: [Bridge],
+  rest: [Bridge],
+  must_join: [PieceEnd] = [],
+) -> (Int, Int, Int) {
+  var best = score_of(layout, if joins_all(taken, must_join) { taken } else { [] })
   for index, bridge in rest {
     if not can_add(layout, taken, bridge) { continue }
-    score = best_of_every_choice(layout, taken + [bridge], rest[index + 1..])
+    score = best_of_every_choice(layout, taken + [bridge], rest[index + 1..], must_join)
     if score < best { best = score }
   }
 
@@ -131,6 +142,30 @@ test "with curves and switches too, no choice of bridges beats the plan" (seed: 
   plan = choose(layout, candidates)
   expect plan.is_best
   expect score_of(layout, plan.bridges) == best_of_every_choice(layout, [], candidates)
+}
+
+test "a plan joins the ends that it must, even if another would lay fewer pieces" {
+  layout = wooden_layout("lay A; skip D; lay A; skip A1; lay A; spare 2*A1")
+  open = Survey.of(layout.ends()).open
+  candidates = candidates_for(layout)
+  expect choose(layout, candidates).bridges.map(bridge => bridge.start.name()) == ["2b"]
+  expect choose(layout, candidates, must_join: [open[2]]).bridges.map(bridge => bridge.start.name())
+    == ["1b"]
+  expect choose(layout, candidates, must_join: [open[2], open[3]]).bridges.is_empty()
+}
+
+test "no choice of bridges that joins the ends that it must beats the plan" (seed: u64) {
+  var rng = random.new(seed)
+  layout = reader.parse(model_with_holes(seed).file)
+  candidates = candidates_for(layout)
+  var must_join = List<PieceEnd>()
+  for end in Set.of(candidates.flat_map(bridge => bridge.ends())) {
+    if rng.chance(0.3) { must_join.push(end) }
+  }
+
+  plan = choose(layout, candidates, must_join: must_join)
+  expect plan.is_best and (plan.bridges.is_empty() or joins_all(plan.bridges, must_join))
+  expect score_of(layout, plan.bridges) == best_of_every_choice(layout, [], candidates, must_join)
 }
 
 table Word | text: Str | backward: Str {
