@@ -1,9 +1,7 @@
 // What the owner is told about bridging the gaps.
-import ./allotment { used }
 import ./bridge { Bridge, is_within_spares, no_end_is_shared }
 import ./floor { Floor }
 import ./layout { Layout, PieceEnd }
-import ./pieces { Kind }
 import ./plan { Plan, choose }
 import ./search { find_bridges }
 
@@ -19,10 +17,10 @@ pub data Advice {
 }
 
 // The owner has the pieces for any one of the alternatives, and for all of the plan at once.
-pub spec fn Advice.keeps_to_spares(self, kinds: [Kind]) -> Bool {
+pub spec fn Advice.keeps_to_spares(self, layout: Layout) -> Bool {
   (every each in @alternatives {
-    every bridge in each.best { is_within_spares(bridge.ways, kinds) }
-  }) and every index, kind in kinds { used(@plan.bridges, index) <= kind.spare }
+    every bridge in each.best { is_within_spares(bridge.ways, layout.kinds) }
+  }) and @plan.keeps_to_spares(layout)
 }
 
 pub fn Advice.of(
@@ -32,7 +30,8 @@ pub fn Advice.of(
   max_pieces: Int,
   max_ways: Int,
 ) -> Advice {
-  claim result.keeps_to_spares(layout.kinds)
+  claim result.keeps_to_spares(layout)
+  claim result.plan.lifted.is_empty()
   claim no_end_is_shared(result.plan.bridges)
   claim every bridge in result.plan.bridges { bridge.is_real(layout.kinds, open) }
   claim every each in result.alternatives {

@@ -60,6 +60,35 @@ pub fn Layout.ends_of(self, piece: Piece, position: Size) -> List<PieceEnd> {
   List.filled_by(ends.size, index => PieceEnd { piece: position, index, end: ends[index] })
 }
 
+// How many of the pieces at these positions are of one kind.
+pub spec fn Layout.count_among(self, positions: [Size], kind: Int) -> Int {
+  positions.count(position => @pieces.get(position) is some(piece) and piece.kind == kind)
+}
+
+// How many pieces of one kind are on the floor.
+pub spec fn Layout.count_laid(self, kind: Int) -> Int {
+  @pieces.count(piece => piece.kind == kind and not piece.is_lifted)
+}
+
+// The layout with these pieces taken off the floor, and put with the spares.
+pub fn Layout.after_lifting(self, positions: [Size]) -> Layout {
+  claim result.kinds.size == @kinds.size and result.pieces.size == @pieces.size
+  claim every index, kind in @kinds {
+    result.kinds[index].spare == kind.spare + @count_among(positions, index)
+      and result.count_laid(index) == @count_laid(index) - @count_among(positions, index)
+  }
+
+  var after = copy self
+  for position in positions {
+    edit piece = after.pieces[position]
+    if piece.is_lifted { panic("a piece is only lifted once") }
+    piece.is_lifted = true
+    after.kinds[piece.kind].spare += 1
+  }
+
+  after
+}
+
 // Lays a piece against the tip, and returns the new tip.
 pub fn Layout.lay(edit self, tip: End, way: Way) -> End {
   @pieces.push(way.piece_at(tip))

@@ -26,7 +26,7 @@ const laid_colors = Colors { bed: "#e6c592", groove: "#b48c52" }
 const added_colors = Colors { bed: "#8fd3a3", groove: "#35915a" }
 
 pub fn draw(layout: Layout, open: [PieceEnd], advice: Advice) -> Text {
-  proved require advice.keeps_to_spares(layout.kinds)
+  proved require advice.keeps_to_spares(layout)
 
   laid = laid_track(layout)
   panels = panels_for(layout, open, advice)

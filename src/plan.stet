@@ -8,12 +8,20 @@ import ./layout { Layout, PieceEnd }
 const usual_effort = 20_000_000
 
 pub data Plan {
+  lifted: List<Size> = [],  // the positions of the pieces to lift first, in rising order
   bridges: List<Bridge>,
   is_best: Bool,   // no other choice among the candidates is better
   spent: Int = 0,  // the effort that went into choosing it
 }
 
-pub fn Plan.is_empty(self) -> Bool { @bridges.is_empty() }
+pub fn Plan.is_empty(self) -> Bool { @lifted.is_empty() and @bridges.is_empty() }
+
+// The bridges need no more of any piece than the spares and those that the plan lifts.
+pub spec fn Plan.keeps_to_spares(self, layout: Layout) -> Bool {
+  every index, kind in layout.kinds {
+    used(@bridges, index) <= kind.spare + layout.count_among(@lifted, index)
+  }
+}
 
 // A candidate, with what's worked out about it once.
 data Option { bridge: Bridge, cost: Cost, footprint: Footprint }
@@ -176,20 +184,23 @@ fn Draft.remove_last(edit self, options: [Option]) -> Size {
   index
 }
 
-// The layout with the plan's pieces laid after the others, and taken out of the spares.
+pub fn Plan.laid_count(self) -> Int { @bridges.sum(bridge => bridge.ways.size) }
+
+// The layout once the lifted pieces are put with the spares, and the bridges are built from those.
 pub fn Plan.applied_to(self, layout: Layout) -> Layout {
   claim result.kinds.size == layout.kinds.size
   claim every index, kind in layout.kinds {
-    result.kinds[index].spare == kind.spare - used(@bridges, index)
+    result.kinds[index].spare
+      == kind.spare + layout.count_among(@lifted, index) - used(@bridges, index)
   }
 
-  var built = copy layout
+  var built = layout.after_lifting(@lifted)
   for done, bridge in @bridges {
     built.pieces.append(bridge.pieces())
     for at, way in bridge.ways {
       invariant every index, kind in layout.kinds {
         built.kinds[index].spare + bridge.ways[..at].count(each => each.kind == index)
-          == kind.spare - used(@bridges[..done], index)
+          == kind.spare + layout.count_among(@lifted, index) - used(@bridges[..done], index)
       }
 
       built.kinds[way.kind].spare -= 1

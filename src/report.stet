@@ -35,7 +35,7 @@ pub fn overlaps(pairs: [(Size, Size)]) -> Text {
 }
 
 pub fn suggestions(layout: Layout, advice: Advice) -> Text {
-  proved require advice.keeps_to_spares(layout.kinds)
+  proved require advice.keeps_to_spares(layout)
 
   var text = ""
   if advice.complete_up_to < advice.max_pieces {
@@ -44,11 +44,13 @@ pub fn suggestions(layout: Layout, advice: Advice) -> Text {
   }
 
   if advice.alternatives.is_empty() {
-    return "{text}\nThe spares make no bridge of up to {piece_count(advice.complete_up_to)}.\n"
+    text += "\nThe spares make no bridge of up to {piece_count(advice.complete_up_to)}.\n"
   }
 
   lines = advice.alternatives.flat_map(each => alternative_lines(layout, each))
-  text + section("Bridges, if you build just one", lines) + plan_text(layout, advice.plan)
+  text += section("Bridges, if you build just one", lines)
+  if not advice.plan.is_empty() { text += plan_text(layout, advice.plan) }
+  text
 }
 
 // The line of a layout file that builds the bridge.
@@ -88,7 +90,16 @@ fn alternative_lines(layout: Layout, alternatives: Alternatives) -> List<Text> {
 
 // The lines of a layout file that carry out the plan.
 pub fn plan_lines(layout: Layout, plan: Plan) -> List<Text> {
-  plan.bridges.map(bridge => "{bridge_line(layout, bridge)}  # joins {names(bridge.ends()[1..])}")
+  lines =
+    plan.bridges.map(bridge => "{bridge_line(layout, bridge)}  # joins {names(bridge.ends()[1..])}")
+  if plan.lifted.is_empty() { lines } else { [lift_line(layout, plan.lifted)] + lines }
+}
+
+fn lift_line(layout: Layout, lifted: [Size]) -> Text {
+  var counts = List.filled(layout.kinds.size, 0)
+  for position in lifted { counts[layout.pieces[position].kind] += 1 }
+  numbers = lifted.map(position => "{position + 1}")
+  "lift {numbers.join(" ")}  # {handful_text(layout, counts)}"
 }
 
 // What's left open is found by surveying the layout afresh, with the plan's pieces in it.
@@ -107,18 +118,30 @@ fn plan_text(layout: Layout, plan: Plan) -> Text {
     "leaves {survey.open.size.with_noun("open end", "open ends")}"
   }
 
+  laid = piece_count(plan.laid_count())
+  work = if plan.lifted.is_empty() {
+    "takes {laid}"
+  } else {
+    "lifts {piece_count(plan.lifted.size)}, lays {laid}"
+  }
+
   section(title, plan_lines(layout, plan))
-    + "  That takes {piece_count(built.pieces.size - layout.pieces.size)}, and {outcome}.\n"
-    + "  Still spare after that: {spares_text(built)}\n"
+    + "  That {work}, and {outcome}.\n"
+    + "  Still spare after that: {handful_text(built, built.kinds.map(kind => Int(kind.spare)))}\n"
     + section("Ends still open", survey.open.map(end => open_end_line(built, end)))
     + section("Gaps that remain", survey.gaps().flat_map(gap => gap_lines(gap)))
 }
 
 fn names(ends: [PieceEnd]) -> Text { ends.map(end => end.name()).join(" and ") }
 
-fn spares_text(layout: Layout) -> Text {
-  spares = layout.kinds.filter(kind => kind.spare > 0).map(kind => counted(kind.spare, kind.name))
-  if spares.is_empty() { "nothing" } else { spares.join(" ") }
+// There's a count for each kind of piece.
+fn handful_text(layout: Layout, counts: [Int]) -> Text {
+  var words = List<Text>()
+  for index, count in counts {
+    if count > 0 { words.push(counted(count, layout.kinds[index].name)) }
+  }
+
+  if words.is_empty() { "nothing" } else { words.join(" ") }
 }
 
 pub fn counted(count: Int, word: Str) -> Text {

@@ -131,6 +131,21 @@ test "a choice that was cut short isn't called the best" {
     .contains("\nSuggestion (the best of those there was time to try):\n  from 1a lay D")
 }
 
+test "a plan that lifts pieces lists them first, and counts them as spare" {
+  layout = wooden_layout("lay E:left 2*A 4*E:left; spare D")
+  plan = Plan { lifted: [0, 1, 6], bridges: [], is_best: true }
+  expect plan_text(layout, plan).starts_with("""
+
+    Suggestion:
+      lift 1 2 7  # A 2*E
+      That lifts 3 pieces, lays 0 pieces, and leaves 2 open ends.
+      Still spare after that: A D 2*E
+
+    Ends still open:
+      3a:
+    """)
+}
+
 table Word | text: Str {
   straight | "A"
   left     | "E:left"
