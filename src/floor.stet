@@ -30,6 +30,8 @@ pub fn Footprint.of_all(layout: Layout, pieces: [Piece]) -> Footprint {
   Footprint { discs, whole }
 }
 
+pub fn Footprint.disc_count(self) -> Int { @discs.size }
+
 fn cover(edit discs: List<Disc>, start: Spot, shape: Shape, width: F64) {
   var room = min(width, length_of(shape)) / 2.0
   if shape is :curve(radius, _) { room = min(room, mm(radius) / 2.0) }

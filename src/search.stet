@@ -16,6 +16,7 @@ pub data Found {
   // No bridge of this many pieces or fewer was missed. It's less than was asked for if the search
   // ran out of effort.
   complete_up_to: Int,
+  spent: Int = 0,  // how much of the effort was used
 }
 
 // `root` indexes the open ends, `parent` the stubs that are one piece shorter, and `way` the
@@ -55,13 +56,13 @@ pub fn find_bridges(
   var search = Search { layout, floor, open, open_at, choices, stubs: [roots], effort }
   for length in 1..=min(max_pieces, layout.kinds.sum(kind => kind.spare)) {
     found = search.bridges_of(length) catch _ {
-      return Found { bridges, complete_up_to: length - 1 }
+      return Found { bridges, complete_up_to: length - 1, spent: effort }
     }
 
     bridges.append(found)
   }
 
-  Found { bridges, complete_up_to: max_pieces }
+  Found { bridges, complete_up_to: max_pieces, spent: effort - search.effort }
 }
 
 fn spare_ways(layout: Layout) -> List<Way> {

@@ -1,0 +1,150 @@
+// Looks for a better plan that first lifts some track. It tries every lift of one piece, then of
+// two, and so on, and bridges what each leaves open just as it would any other layout.
+import ./floor { Floor, Footprint }
+import ./geometry { Pose }
+import ./layout { Layout, PieceEnd }
+import ./pieces { Piece }
+import ./plan { Plan, choose }
+import ./runs { Lift, Runs }
+import ./search { find_bridges }
+import ./survey { Survey }
+
+// One limit covers all of the lifts, and keeps them to seconds. Its unit is about the time that it
+// takes to look at the floor under one of a footprint's discs, and these prices are in that unit.
+pub const usual_effort = 100_000_000
+const price_of_surveying_a_piece = 40
+const price_of_comparing_bridges = 4
+
+pub data Lifted {
+  plan: Plan,
+  // No lift of this many pieces or fewer does better. It's less than was asked for if the effort
+  // ran out.
+  complete_up_to: Int,
+}
+
+// What a plan leaves and takes. The fields are compared in this order, and lower is better.
+data Score {
+  breaks: Int,      // ends of the owner's track that were joined, and are left open
+  still_open: Int,  // ends that were open before
+  branches: Int,    // open ends of the pieces that are added
+  lifted: Int,
+  laid: Int,
+  positions: List<Size>,
+}
+
+Score is Ordered
+
+// The best plan with one lift. It may leave a break, if there's no plan that doesn't.
+data Attempt { plan: Plan, is_complete: Bool, spent: Int }
+
+// `unlifted` is the plan to beat, which lifts nothing.
+pub fn find_lift(
+  layout: Layout,
+  survey: Survey,
+  unlifted: Plan,
+  max_lifted: Int,
+  max_pieces: Int,
+  effort: Size = usual_effort,
+) -> Lifted {
+  runs = Runs.of(layout, survey)
+  open = Set.of(survey.open)
+  discs = discs_of_each_kind(layout)
+  var best = copy unlifted, best_score = Score.of(layout, open, unlifted)
+  var lifts: List<Lift> = [Lift {}], left = Int(effort)
+  for count in 1..=max_lifted {
+    if lifts.is_empty() or best_score.is_unbeatable(layout, open.size) { break }
+
+    var tried = List<Lift>()
+    for shorter in lifts {
+      for lift in runs.grow(shorter) {
+        if left <= 0 { return Lifted { plan: best, complete_up_to: count - 1 } }
+        attempt = try_lift(layout, open, lift.pieces.sorted(), max_pieces, discs, left)
+        left -= attempt.spent
+        score = Score.of(layout, open, attempt.plan)
+        if score.breaks == 0 and score < best_score {
+          best = attempt.plan
+          best_score = score
+        }
+
+        if not attempt.is_complete { return Lifted { plan: best, complete_up_to: count - 1 } }
+        tried.push(lift)
+      }
+    }
+
+    lifts = tried
+  }
+
+  Lifted { plan: best, complete_up_to: max_lifted }
+}
+
+// A plan is judged by surveying the layout afresh, and not by what its bridges are meant to join.
+fn Score.of(layout: Layout, open: Set<PieceEnd>, plan: Plan) -> Score {
+  after = plan.open_ends(layout)
+  Score {
+    breaks: after.count(end => end.piece < layout.pieces.size and not open.has(end)),
+    still_open: after.count(end => open.has(end)),
+    branches: after.count(end => end.piece >= layout.pieces.size),
+    lifted: plan.lifted.size,
+    laid: plan.laid_count(),
+    positions: plan.lifted,
+  }
+}
+
+// Whether lifting more can't help. Ends are joined in pairs, unless a spare switch joins three.
+fn Score.is_unbeatable(self, layout: Layout, open_count: Size) -> Bool {
+  has_switch = layout.kinds.any(kind => kind.is_switch() and kind.spare > 0)
+  fewest_open = if has_switch and open_count >= 3 { 0 } else { open_count % 2 }
+  @still_open <= fewest_open and @branches == 0
+}
+
+fn try_lift(
+  layout: Layout,
+  was_open: Set<PieceEnd>,
+  lifted: [Size],
+  max_pieces: Int,
+  discs: [Int],
+  effort: Size,
+) -> Attempt {
+  rest = layout.after_lifting(lifted)
+  open = Survey.of(rest.ends()).open
+  price = price_of_a_try(rest, max_pieces, discs)
+  found =
+    find_bridges(rest, Floor.of(rest), open, max_pieces, min(effort / price, search.usual_effort))
+
+  var spent = price * (1 + found.spent + found.bridges.sum(bridge => bridge.ways.size))
+  for piece in layout.pieces { spent += price_of_surveying_a_piece + discs[piece.kind] }
+  comparisons = max(effort - spent, 0) / price_of_comparing_bridges
+  chosen = choose(rest, found.bridges, comparisons, ends_to_rejoin(open, was_open))
+  Attempt {
+    plan: Plan { ..chosen, lifted },
+    is_complete: chosen.is_best and found.complete_up_to == max_pieces,
+    spent: spent + price_of_comparing_bridges * chosen.spent,
+  }
+}
+
+// The bare ends, and any later end that's stacked on one, since a bridge would join that first.
+fn ends_to_rejoin(open: [PieceEnd], was_open: Set<PieceEnd>) -> List<PieceEnd> {
+  var ends = List<PieceEnd>()
+  for end in open {
+    if not was_open.has(end) or ends.any(bare => bare.end == end.end) { ends.push(end) }
+  }
+
+  ends
+}
+
+fn discs_of_each_kind(layout: Layout) -> List<Int> {
+  List.filled_by(layout.kinds.size, kind => {
+    Footprint.of(layout, Piece { kind, origin: Pose {}, is_flipped: false }).disc_count()
+  })
+}
+
+// One of the search's tries looks at the floor under a spare, and goes through the pieces of a
+// bridge and the kinds.
+fn price_of_a_try(layout: Layout, max_pieces: Int, discs: [Int]) -> Int {
+  var most_discs = 0
+  for index, kind in layout.kinds {
+    if kind.spare > 0 { most_discs = max(most_discs, discs[index]) }
+  }
+
+  most_discs + min(max_pieces, layout.kinds.sum(kind => kind.spare)) + layout.kinds.size
+}
