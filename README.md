@@ -26,6 +26,7 @@ handful of pieces in one order, and no bridge starts from a switch that's only b
 |-|-|
 | `-n N`, `--max-pieces N` | the most pieces in one bridge (8) |
 | `-w N`, `--ways N` | how many bridges to show for each pair of ends (3) |
+| `--lift N` | let the suggestion first lift up to N pieces in all |
 | `--svg FILE` | save a picture of the layout, the suggestion and the bridges |
 | `--save FILE` | save the layout with the suggestion taken |
 | `--no-sketch` | don't draw in the terminal |

@@ -2,11 +2,16 @@
 import ./bridge { Bridge, is_within_spares, no_end_is_shared }
 import ./floor { Floor }
 import ./layout { Layout, PieceEnd }
+import ./lifting { find_lift }
 import ./plan { Plan, choose }
 import ./search { find_bridges }
+import ./survey { Survey }
 
 // The best few bridges between one pair of ends, and how many there are in all.
 pub data Alternatives { best: List<Bridge>, count: Size }
+
+// How many pieces the plan was allowed to lift, and how many were fully tried.
+pub data Lifting { max_lifted: Int, complete_up_to: Int }
 
 pub data Advice {
   // Each bridge here is a suggestion on its own. Two of them may need the same spare.
@@ -14,6 +19,7 @@ pub data Advice {
   plan: Plan,
   max_pieces: Int,
   complete_up_to: Int,
+  lifting: Lifting? = none,
 }
 
 // The owner has the pieces for any one of the alternatives, and for all of the plan at once.
@@ -60,5 +66,20 @@ pub fn Advice.of(
     plan: choose(layout, found.bridges),
     max_pieces,
     complete_up_to: found.complete_up_to,
+  }
+}
+
+// Lets the plan lift some pieces first. The rest of the advice is still about the track as it lies.
+pub fn Advice.with_lifting(take self, layout: Layout, survey: Survey, max_lifted: Int) -> Advice {
+  proved require @keeps_to_spares(layout)
+  claim result.keeps_to_spares(layout)
+
+  lifted = find_lift(layout, survey, @plan, max_lifted, @max_pieces)
+  is_complete = lifted.complete_up_to == max_lifted
+  is_best = @plan.is_best and (is_complete or lifted.plan.lifted.is_empty())
+  Advice {
+    ..self,
+    plan: Plan { ..lifted.plan, is_best },
+    lifting: Lifting { max_lifted, complete_up_to: lifted.complete_up_to },
   }
 }

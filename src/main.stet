@@ -19,6 +19,7 @@ data Options {
   file: cli.File?,        // the layout, or else it's read from standard input
   max_pieces: Count = 8,  // the most pieces in one bridge
   ways: Count = 3,        // how many bridges to show for each pair of ends
+  lift: Count?,           // the most pieces that the suggestion may lift first
   svg: cli.File?,         // save a picture of the layout and of each bridge
   save: cli.File?,        // save the layout with the suggestion taken
   no_sketch: Bool,        // don't draw in the terminal
@@ -30,6 +31,7 @@ Options is cli.Cli {
   file as "FILE",
   max_pieces as "-n --max-pieces N",
   ways as "-w --ways N",
+  lift as "--lift N",
   svg as "--svg FILE",
   save as "--save FILE"
 }
@@ -107,7 +109,8 @@ fn run(options: Options) -> Outcome {
   floor = Floor.of(layout)
   print(report.findings(layout, survey) + report.overlaps(floor.overlaps(layout)))
 
-  advice = Advice.of(layout, floor, survey.open, options.max_pieces, options.ways)
+  var advice = Advice.of(layout, floor, survey.open, options.max_pieces, options.ways)
+  if options.lift is some(count) { advice = advice.with_lifting(layout, survey, count) }
   if not survey.open.is_empty() { print(report.suggestions(layout, advice)) }
   if not options.no_sketch {
     print(sketch.draw(laid_track(layout), Overlay.of(layout, survey.open, advice.plan.bridges)))

@@ -1,5 +1,5 @@
 // The text that the command prints. Each section after the first begins with a blank line.
-import ./advice { Advice, Alternatives }
+import ./advice { Advice, Alternatives, Lifting }
 import ./bridge { Bridge }
 import ./geometry { turned }
 import ./layout { Layout, PieceEnd }
@@ -50,6 +50,21 @@ pub fn suggestions(layout: Layout, advice: Advice) -> Text {
   lines = advice.alternatives.flat_map(each => alternative_lines(layout, each))
   text += section("Bridges, if you build just one", lines)
   if not advice.plan.is_empty() { text += plan_text(layout, advice.plan) }
+  if advice.lifting is some(lifting) { text += lifting_text(layout, advice.plan, lifting) }
+  text
+}
+
+fn lifting_text(layout: Layout, plan: Plan, lifting: Lifting) -> Text {
+  tried = piece_count(lifting.complete_up_to)
+  var text = ""
+  if lifting.complete_up_to < lifting.max_lifted {
+    text += "\nThere were too many ways to try, so the search stopped at lifting {tried}.\n"
+  }
+
+  if plan.lifted.is_empty() and not plan.open_ends(layout).is_empty() {
+    text += "\nLifting up to {tried} doesn't help.\n"
+  }
+
   text
 }
 

@@ -146,6 +146,20 @@ test "a plan that lifts pieces lists them first, and counts them as spare" {
     """)
 }
 
+test "lifting that was cut short doesn't claim more than it tried" {
+  layout = wooden_layout("lay A")
+  lifting = Lifting { max_lifted: 5, complete_up_to: 1 }
+  expect suggestions(layout, Advice { ..advice_for(layout), lifting }) == """
+
+    The spares make no bridge of up to 8 pieces.
+
+    There were too many ways to try, so the search stopped at lifting 1 piece.
+
+    Lifting up to 1 piece doesn't help.
+
+    """
+}
+
 table Word | text: Str {
   straight | "A"
   left     | "E:left"
