@@ -54,8 +54,9 @@ pub fn find_bridges(
   open_at = Map.of(roots, stub => (stub.tip, stub.root))
   choices = spare_ways(layout)
   var search = Search { layout, floor, open, open_at, choices, stubs: [roots], effort }
-  for length in 1..=min(max_pieces, layout.kinds.sum(kind => kind.spare)) {
-    found = search.bridges_of(length) catch _ {
+  longest = min(max_pieces, layout.kinds.sum(kind => kind.spare))
+  for length in 1..=longest {
+    found = search.bridges_of(length, longest) catch _ {
       return Found { bridges, complete_up_to: length - 1, spent: effort }
     }
 
@@ -77,7 +78,7 @@ fn spare_ways(layout: Layout) -> List<Way> {
 }
 
 // Each shorter length has to have been searched first.
-fn Search.bridges_of(edit self, length: Size) -> List<Bridge> {
+fn Search.bridges_of(edit self, length: Size, longest: Int) -> List<Bridge> {
   claim if succeeds {
     every bridge in result { is_within_spares(bridge.ways, @layout.kinds) }
   }
@@ -90,7 +91,7 @@ fn Search.bridges_of(edit self, length: Size) -> List<Bridge> {
 
   back_length = length / 2
   front_length = length - back_length
-  if front_length == @stubs.size { @grow() }
+  if front_length == @stubs.size { @grow(is_last: 2 * front_length >= longest) }
 
   var backs_by_tip = Map<End, List<Size>>()
   for index, back in @stubs[back_length] { backs_by_tip.get_or_insert(back.tip, []).push(index) }
@@ -137,7 +138,7 @@ fn Search.joined_by_branches(self, start: Size, ways: [Way], finish: Size) -> Li
 }
 
 // Adds every stub that's one piece longer than the longest so far.
-fn Search.grow(edit self) {
+fn Search.grow(edit self, is_last: Bool) {
   length = @stubs.size - 1
   var longer = List<Stub>()
   for parent, stub in @stubs[length] {
@@ -146,11 +147,22 @@ fn Search.grow(edit self) {
       if not way.fits(stub.tip) { continue }
       if used.count(each => each.kind == way.kind) >= @layout.kinds[way.kind].spare { continue }
       spend(edit @effort)
-      if @floor.piece_under(Footprint.of(@layout, way.piece_at(stub.tip))) is none {
-        longer.push(Stub { tip: way.exit_from(stub.tip), root: stub.root, parent, way: index })
-      }
+      longer.push(Stub { tip: way.exit_from(stub.tip), root: stub.root, parent, way: index })
     }
   }
+
+  // Looking at the floor is the slow part, and most stubs are among the last and meet no other.
+  if is_last {
+    var tips = Set<End>()
+    for stub in @stubs[length] { tips.add(stub.tip) }
+    for stub in longer { tips.add(stub.tip) }
+    longer.retain(stub => tips.has(stub.tip.mate()))
+  }
+
+  longer.retain(stub => {
+    piece = @choices[stub.way].piece_at(@stubs[length][stub.parent].tip)
+    @floor.piece_under(Footprint.of(@layout, piece)) is none
+  })
 
   @stubs.push(longer)
 }
