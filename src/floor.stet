@@ -97,6 +97,12 @@ pub fn Floor.of(layout: Layout) -> Floor {
   floor
 }
 
+pub fn Floor.disc_count(self) -> Int {
+  var count = 0
+  for _, discs in @squares { count += discs.size }
+  count
+}
+
 fn Floor.square_of(self, disc: Disc) -> (Int, Int) {
   (square_index(disc.x / @side), square_index(disc.y / @side))
 }

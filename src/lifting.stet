@@ -1,18 +1,16 @@
 // Looks for a better plan that first lifts some track. It tries every lift of one piece, then of
 // two, and so on, and bridges what each leaves open just as it would any other layout.
-import ./floor { Floor, Footprint }
-import ./geometry { Pose }
+import ./floor { Floor }
 import ./layout { Layout, PieceEnd }
-import ./pieces { Piece }
 import ./plan { Plan, choose }
 import ./runs { Lift, Runs }
-import ./search { find_bridges }
+import ./search { Prices, find_bridges }
 import ./survey { Survey }
 
 // One limit covers all of the lifts, and keeps them to seconds. Its unit is about the time that it
 // takes to look at the floor under one of a footprint's discs, and these prices are in that unit.
 pub const usual_effort = 100_000_000
-const price_of_surveying_a_piece = 40
+const price_of_surveying = 40  // for each piece, and each kind
 const price_of_comparing_bridges = 4
 
 pub data Lifted {
@@ -48,7 +46,6 @@ pub fn find_lift(
 ) -> Lifted {
   runs = Runs.of(layout, survey)
   open = Set.of(survey.open)
-  discs = discs_of_each_kind(layout)
   var best = copy unlifted, best_score = Score.of(layout, open, unlifted)
   var lifts: List<Lift> = [Lift {}], left = Int(effort)
   for count in 1..=max_lifted {
@@ -58,7 +55,7 @@ pub fn find_lift(
     for shorter in lifts {
       for lift in runs.grow(shorter) {
         if left <= 0 { return Lifted { plan: best, complete_up_to: count - 1 } }
-        attempt = try_lift(layout, open, lift.pieces.sorted(), max_pieces, discs, left)
+        attempt = try_lift(layout, open, lift.pieces.sorted(), max_pieces, left)
         left -= attempt.spent
         score = Score.of(layout, open, attempt.plan)
         if score.breaks == 0 and score < best_score {
@@ -102,17 +99,16 @@ fn try_lift(
   was_open: Set<PieceEnd>,
   lifted: [Size],
   max_pieces: Int,
-  discs: [Int],
   effort: Size,
 ) -> Attempt {
   rest = layout.after_lifting(lifted)
   open = Survey.of(rest.ends()).open
-  price = price_of_a_try(rest, max_pieces, discs)
-  found =
-    find_bridges(rest, Floor.of(rest), open, max_pieces, min(effort / price, search.usual_effort))
+  floor = Floor.of(rest)
+  prices = search_prices(rest, max_pieces)
+  found = find_bridges(rest, floor, open, max_pieces, effort, prices)
 
-  var spent = price * (1 + found.spent + found.bridges.sum(bridge => bridge.ways.size))
-  for piece in layout.pieces { spent += price_of_surveying_a_piece + discs[piece.kind] }
+  surveyed = rest.pieces.size + rest.kinds.size
+  spent = price_of_surveying * surveyed + floor.disc_count() + prices.bridge + found.spent
   comparisons = max(effort - spent, 0) / price_of_comparing_bridges
   chosen = choose(rest, found.bridges, comparisons, ends_to_rejoin(open, was_open))
   Attempt {
@@ -132,19 +128,8 @@ fn ends_to_rejoin(open: [PieceEnd], was_open: Set<PieceEnd>) -> List<PieceEnd> {
   ends
 }
 
-fn discs_of_each_kind(layout: Layout) -> List<Int> {
-  List.filled_by(layout.kinds.size, kind => {
-    Footprint.of(layout, Piece { kind, origin: Pose {}, is_flipped: false }).disc_count()
-  })
-}
-
-// One of the search's tries looks at the floor under a spare, and goes through the pieces of a
-// bridge and the kinds.
-fn price_of_a_try(layout: Layout, max_pieces: Int, discs: [Int]) -> Int {
-  var most_discs = 0
-  for index, kind in layout.kinds {
-    if kind.spare > 0 { most_discs = max(most_discs, discs[index]) }
-  }
-
-  most_discs + min(max_pieces, layout.kinds.sum(kind => kind.spare)) + layout.kinds.size
+// Longer bridges and more kinds make the search's steps slower.
+fn search_prices(layout: Layout, max_pieces: Int) -> Prices {
+  longest = min(max_pieces, layout.kinds.sum(kind => kind.spare))
+  Prices { step: 2 + longest / 16, bridge: 8 + longest + layout.kinds.size, disc: 1 }
 }

@@ -9,6 +9,13 @@ import ./pieces { Way }
 // How many stubs and meetings a search may try. This keeps it to seconds, and under a gigabyte.
 pub const usual_effort = 4_000_000
 
+// What each part of the work takes from the effort.
+pub data Prices {
+  step: Size = 1,    // to grow a stub, or to find that two meet
+  bridge: Size = 0,  // to put two stubs' pieces together
+  disc: Size = 0,    // for each disc of a footprint that's checked for room
+}
+
 pub data Found {
   // There's one for each pair of ends and each handful of pieces, in whatever order those go. An
   // order in which a switch joins some other end counts separately.
@@ -31,6 +38,7 @@ type Search {
   choices: List<Way>,
   stubs: List<List<Stub>>,  // by their number of pieces
   effort: Int,
+  prices: Prices,
 }
   claim every way in @choices { way.is_real(@layout.kinds) }
 
@@ -42,6 +50,7 @@ pub fn find_bridges(
   open: [PieceEnd],
   max_pieces: Int,
   effort: Size = usual_effort,
+  prices: Prices = Prices {},
 ) -> Found {
   claim every bridge in result.bridges { is_within_spares(bridge.ways, layout.kinds) }
   claim every bridge in result.bridges { bridge.is_real(layout.kinds, open) }
@@ -53,7 +62,7 @@ pub fn find_bridges(
   roots = List.filled_by(open.size, root => Stub { tip: open[root].end, root })
   open_at = Map.of(roots, stub => (stub.tip, stub.root))
   choices = spare_ways(layout)
-  var search = Search { layout, floor, open, open_at, choices, stubs: [roots], effort }
+  var search = Search { layout, floor, open, open_at, choices, stubs: [roots], effort, prices }
   longest = min(max_pieces, layout.kinds.sum(kind => kind.spare))
   for length in 1..=longest {
     found = search.bridges_of(length, longest) catch _ {
@@ -99,10 +108,11 @@ fn Search.bridges_of(edit self, length: Size, longest: Int) -> List<Bridge> {
   var bridges = List<Bridge>(), seen = Set<(Size, Size, List<Size>, List<Size>)>()
   for front in @stubs[front_length] {
     for index in backs_by_tip.get(front.tip.mate()) else continue {
-      spend(edit @effort)
+      spend(edit @effort, @prices.step)
       back = @stubs[back_length][index]
       if front.root >= back.root { continue }  // It's also found from its other end.
 
+      spend(edit @effort, @prices.bridge)
       back_ways = @ways_of(back, back_length).reversed().map(way => way.reversed())
       ways = @ways_of(front, front_length) + back_ways
       others = @joined_by_branches(front.root, ways, back.root)
@@ -111,7 +121,9 @@ fn Search.bridges_of(edit self, length: Size, longest: Int) -> List<Bridge> {
       if seen.has(handful) or not are_spare(ways, @layout.kinds) { continue }
 
       bridge = Bridge { start: @open[front.root], ways, finish: @open[back.root], also_joins }
-      if crosses_itself(@layout, bridge) { continue }
+      footprints = bridge.pieces().map(piece => Footprint.of(@layout, piece))
+      spend(edit @effort, @prices.disc * footprints.sum(each => each.disc_count()))
+      if any_overlap(footprints) { continue }
       seen.add(handful)
       bridges.push(bridge)
     }
@@ -146,7 +158,10 @@ fn Search.grow(edit self, is_last: Bool) {
     for index, way in @choices {
       if not way.fits(stub.tip) { continue }
       if used.count(each => each.kind == way.kind) >= @layout.kinds[way.kind].spare { continue }
-      spend(edit @effort)
+      spend(edit @effort, @prices.step)
+
+      // A search that's given more effort isn't given more memory.
+      if longer.size == usual_effort { fail OutOfEffort {} }
       longer.push(Stub { tip: way.exit_from(stub.tip), root: stub.root, parent, way: index })
     }
   }
@@ -159,12 +174,15 @@ fn Search.grow(edit self, is_last: Bool) {
     longer.retain(stub => tips.has(stub.tip.mate()))
   }
 
-  longer.retain(stub => {
+  var clear = List<Stub>()
+  for stub in longer {
     piece = @choices[stub.way].piece_at(@stubs[length][stub.parent].tip)
-    @floor.piece_under(Footprint.of(@layout, piece)) is none
-  })
+    footprint = Footprint.of(@layout, piece)
+    spend(edit @effort, @prices.disc * footprint.disc_count())
+    if @floor.piece_under(footprint) is none { clear.push(stub) }
+  }
 
-  @stubs.push(longer)
+  @stubs.push(clear)
 }
 
 // The stub's pieces, from its root to its tip.
@@ -181,13 +199,12 @@ fn Search.ways_of(self, stub: Stub, length: Size) -> List<Way> {
   ways
 }
 
-fn spend(edit effort: Int) {
-  if effort == 0 { fail OutOfEffort {} }
-  effort -= 1
+fn spend(edit effort: Int, price: Int) {
+  if effort < price { fail OutOfEffort {} }
+  effort -= price
 }
 
-fn crosses_itself(layout: Layout, bridge: Bridge) -> Bool {
-  footprints = bridge.pieces().map(piece => Footprint.of(layout, piece))
+fn any_overlap(footprints: [Footprint]) -> Bool {
   for index, footprint in footprints {
     if footprints[..index].any(earlier => earlier.overlaps(footprint)) { return true }
   }
