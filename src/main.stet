@@ -113,7 +113,7 @@ fn run(options: Options) -> Outcome {
   if options.lift is some(count) { advice = advice.with_lifting(layout, survey, count) }
   if not survey.open.is_empty() { print(report.suggestions(layout, advice)) }
   if not options.no_sketch {
-    print(sketch.draw(laid_track(layout), Overlay.of(layout, survey.open, advice.plan.bridges)))
+    print(sketch.draw(laid_track(layout), Overlay.of_plan(layout, survey.open, advice.plan)))
   }
 
   if picture_path is some(path) {

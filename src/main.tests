@@ -628,6 +628,17 @@ test "a siding isn't lifted to fill a hole, since that would leave it bare" with
   expect_report(layout, report, "--lift 2")
 }
 
+test "the sketch leaves out what the suggestion lifts" with scenarios {
+  with_tool(() => {
+    layout = wooden + "lay D 4*E:left A 4*E:left\nspare A\n"
+    lifted = run_command("--lift 1", input: layout).stdout
+    by_hand = run_command("", input: layout + "lift 1").stdout
+    expect lifted.cut_text("Still spare after that: D\n").1 is some(sketch)
+      and sketch.contains("#")
+      and by_hand.ends_with(sketch)
+  })
+}
+
 test "lifting is only said not to help if ends stay open" with scenarios {
   with_tool(() => {
     expect run_command("oval --lift 2") == run_command("oval")

@@ -2,9 +2,9 @@
 // panel the unit is a millimeter, and y is negated because SVG's grows downward.
 import markup
 import ./advice { Advice }
-import ./bridge { Bridge }
 import ./layout { Layout, PieceEnd }
 import ./outline { Bounds, Spot, mm }
+import ./plan { Plan }
 import ./report { bridge_line }
 import ./scene { Marker, Overlay, Stretch, bounds_of, laid_track }
 
@@ -24,6 +24,7 @@ data Colors { bed: Text, groove: Text }
 
 const laid_colors = Colors { bed: "#e6c592", groove: "#b48c52" }
 const added_colors = Colors { bed: "#8fd3a3", groove: "#35915a" }
+const lifted_opacity = "0.3"
 
 pub fn draw(layout: Layout, open: [PieceEnd], advice: Advice) -> Text {
   proved require advice.keeps_to_spares(layout)
@@ -42,7 +43,7 @@ pub fn draw(layout: Layout, open: [PieceEnd], advice: Advice) -> Text {
   drawn = List.filled_by(panels.size, index => {
     left = gutter + column_step * F64(index % columns)
     top = gutter + row_step * F64(index / columns)
-    panel_markup(panels[index], left, top, height, bounds, width)
+    panel_markup(panels[index], laid, left, top, height, bounds, width)
   })
 
   page_width = number(gutter + column_step * F64(columns))
@@ -67,14 +68,14 @@ fn panels_for(layout: Layout, open: [PieceEnd], advice: Advice) -> List<Panel> {
   var panels: List<Panel> = [
     Panel { caption: "As laid: {state}", overlay: Overlay.of(layout, open, []) },
   ]
-  suggested = advice.plan.bridges
-  if not suggested.is_empty() {
-    panels.push(panel_for("Suggestion", layout, open, suggested))
-  }
+  plan = advice.plan
+  if not plan.is_empty() { panels.push(panel_for("Suggestion", layout, open, plan)) }
 
-  singles = advice.alternatives.flat_map(each => each.best).filter(bridge => suggested != [bridge])
+  singles = advice.alternatives
+    .flat_map(each => each.best)
+    .filter(bridge => plan.bridges != [bridge] or not plan.lifted.is_empty())
   for bridge in singles.first_items(max_single_bridges) {
-    panels.push(panel_for("One bridge", layout, open, [bridge]))
+    panels.push(panel_for("One bridge", layout, open, Plan { bridges: [bridge], is_best: false }))
   }
 
   if singles.size > max_single_bridges {
@@ -84,13 +85,27 @@ fn panels_for(layout: Layout, open: [PieceEnd], advice: Advice) -> List<Panel> {
   panels
 }
 
-fn panel_for(title: Str, layout: Layout, open: [PieceEnd], bridges: [Bridge]) -> Panel {
-  what = if bridges is [only] { bridge_line(layout, only) } else { "{bridges.size} bridges" }
-  Panel { caption: "{title}: {what}", overlay: Overlay.of(layout, open, bridges) }
+fn panel_for(title: Str, layout: Layout, open: [PieceEnd], plan: Plan) -> Panel {
+  var steps = List<Text>()
+  if not plan.lifted.is_empty() {
+    steps.push("lift {plan.lifted.size.with_noun("piece", "pieces")}")
+  }
+
+  match plan.bridges {
+    [] => {}
+    [only] => steps.push(bridge_line(layout, only))
+    else => steps.push("{plan.bridges.size} bridges")
+  }
+
+  Panel {
+    caption: "{title}: {steps.join(", then ")}",
+    overlay: Overlay.of_plan(layout, open, plan),
+  }
 }
 
 fn panel_markup(
   panel: Panel,
+  laid: [Stretch],
   left: F64,
   top: F64,
   height: F64,
@@ -105,11 +120,18 @@ fn panel_markup(
     <rect width="{number(panel_width)}" height="{number(caption_height + height)}" rx="8" fill="#fffdf8"/>
     <text x="14" y="24" font-size="15" fill="#333">{panel.caption}</text>
     <svg y="{number(caption_height)}" width="{number(panel_width)}" height="{number(height)}" viewBox="{view}">
-    <use href="#laid"/>
+    {laid_markup(laid, panel.overlay, width)}
     {track_markup(panel.overlay.added, added_colors, width)}{markers}</svg>
     </g>
 
     """
+}
+
+fn laid_markup(laid: [Stretch], overlay: Overlay, width: F64) -> Html {
+  if overlay.lifted.is_empty() { return "<use href=\"#laid\"/>" }
+  lifted = track_markup(laid.filter(stretch => overlay.lifts(stretch)), laid_colors, width)
+  staying = track_markup(laid.filter(stretch => not overlay.lifts(stretch)), laid_colors, width)
+  "<g opacity=\"{lifted_opacity}\">{lifted}</g>{staying}"
 }
 
 // Each layer is drawn for all of the pieces before the next, so that no bed hides a groove.

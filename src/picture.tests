@@ -31,6 +31,34 @@ test "a piece that the file lifts isn't drawn, and the others keep their numbers
   expect not picture.contains(">2 D<") and picture.contains(">3 A<") and picture.contains(">4 A1<")
 }
 
+fn lifted_picture_of(lines: Str) -> Text {
+  layout = wooden_layout(lines)
+  survey = Survey.of(layout.ends())
+  advice = Advice.of(layout, Floor.of(layout), survey.open, 4, 3).with_lifting(layout, survey, 1)
+  draw(layout, survey.open, advice)
+}
+
+test "the suggestion's lifted pieces are faint in its panel, and in no other" {
+  picture = lifted_picture_of("lay A1 4*E:left A 4*E:left; spare A")
+  [before, suggestion] = picture.split_text(">Suggestion: lift 1 piece, then from 2a lay A<")
+    else panic("there's one suggestion")
+  expect before.contains(">1 A1<")
+    and before.count("<circle") == 2
+    and not before.contains("opacity")
+
+  (faint, some(solid)) = suggestion.cut_text("</g>") else panic("the faint pieces are a group")
+  expect faint.contains(`<g opacity="0.3">`)
+    and faint.contains(">1 A1<")
+    and faint.count("<text") == 1
+  expect solid.contains(">2 E<") and solid.contains(">11 A<") and solid.contains(">2a<")
+  expect not solid.contains(">1 A1<") and not suggestion.contains("<use ")
+  expect suggestion.count("<circle") == 0
+}
+
+test "a suggestion that only lifts has a panel" {
+  expect lifted_picture_of("lay 2*A 4*E:left A 4*E:left").contains(">Suggestion: lift 1 piece<")
+}
+
 test "north is up" { expect picture_of("lay 4*E:left").contains(`cy="-404.00"`) }
 
 test "a piece's name can't add markup" {

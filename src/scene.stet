@@ -4,6 +4,7 @@ import ./geometry { Shape }
 import ./layout { Layout, PieceEnd }
 import ./outline { Bounds, Spot, length_of, mm }
 import ./pieces { Piece }
+import ./plan { Plan }
 import ./survey { Survey }
 
 // Spots along the middle of one route.
@@ -15,7 +16,13 @@ pub data Stretch { number: Int, name: Text, lines: List<CenterLine> }
 pub data Marker { label: Text, spot: Spot, is_open: Bool }
 
 // Spare pieces to draw over the laid ones, with a marker on each end that is or was open.
-pub data Overlay { added: List<Stretch>, markers: List<Marker> }
+pub data Overlay {
+  added: List<Stretch>,
+  markers: List<Marker>,
+  lifted: List<Size> = [],  // the positions of the laid pieces that come up first
+}
+
+pub fn Overlay.lifts(self, laid: Stretch) -> Bool { @lifted.has(laid.number - 1) }
 
 // A chord of this many radians is within a thousandth of the radius from its arc.
 const chord_angle = 0.08
@@ -38,6 +45,14 @@ pub fn Overlay.of(layout: Layout, open: [PieceEnd], bridges: [Bridge]) -> Overla
   }
 
   Overlay { added: stretches(layout, pieces, layout.pieces.size + 1), markers }
+}
+
+// `open` is what's open before anything is lifted.
+pub fn Overlay.of_plan(layout: Layout, open: [PieceEnd], plan: Plan) -> Overlay {
+  if plan.lifted.is_empty() { return Overlay.of(layout, open, plan.bridges) }
+  rest = layout.after_lifting(plan.lifted)
+  overlay = Overlay.of(rest, Survey.of(rest.ends()).open, plan.bridges)
+  Overlay { ..overlay, lifted: plan.lifted }
 }
 
 fn Marker.at(end: PieceEnd, is_open: Bool) -> Marker {

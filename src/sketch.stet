@@ -17,10 +17,11 @@ type Cell = dots(u8) | added | letter(Char)
 
 type Canvas { bounds: Bounds, dots_per_mm: F64, rows: List<List<Cell>> }
 
-// There has to be some laid track.
+// There has to be some laid track that the overlay doesn't lift.
 pub fn draw(laid: [Stretch], overlay: Overlay) -> Text {
-  var canvas = Canvas.new(bounds_of(laid, [overlay], 0.0))
-  for stretch in laid { canvas.trace(stretch, is_added: false) }
+  staying = laid.filter(stretch => not overlay.lifts(stretch))
+  var canvas = Canvas.new(bounds_of(staying, [overlay], 0.0))
+  for stretch in staying { canvas.trace(stretch, is_added: false) }
   for stretch in overlay.added { canvas.trace(stretch, is_added: true) }
   for marker in overlay.markers { canvas.label(marker) }
 
