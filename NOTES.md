@@ -53,6 +53,8 @@
 - The suggestion joins the most open ends, then leaves the fewest new ones at its switches, then
   lifts the fewest pieces, then lays the fewest, then lifts the lowest numbers. It chooses among
   the ways that were found, in the one order that was found for each.
+- The choice doesn't look for two suggested switches whose third ends would meet each other, with or
+  without lifting. If they happen to, the report counts them as joined.
 - A bare end counts as joined again if the third end of a suggested switch joins it.
 - The search gives up after 4 million tries, and says what length it finished. Choosing the
   suggestion has a limit too, and the report says when it was reached.

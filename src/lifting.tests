@@ -1,4 +1,10 @@
 import ./advice { Advice }
+import ./allotment { Allotment }
+import ./bridge { Bridge }
+import ./floor { Footprint }
+import ./joints { End }
+import ./model { Model, model_with_strays }
+import ./reader
 import ./report { plan_lines }
 import ./samples { wooden_layout }
 
@@ -63,4 +69,109 @@ test "a search that runs out of effort has tried all that it says, and loses not
   if cut.complete_up_to >= 1 { expect cut.plan.lifted == [0] }
   expect cut.plan.open_ends(layout).size == if cut.plan.lifted.is_empty() { 2 } else { 0 }
   expect lifted_in(layout, 3, 8, 0).complete_up_to == 0
+}
+
+// The ticket's order: the most open ends joined, the fewest new ones, the fewest pieces lifted, the
+// fewest laid, and the lowest numbers. Lower is better.
+type Rank = (Int, Int, Int, Int, List<Int>)
+
+// `rest` is the layout once the numbered pieces are lifted. It's none if a bare end is left open.
+fn rank_of(open: [Text], rest: Layout, numbers: [Int], bridges: [Bridge]) -> Rank? {
+  var built = copy rest
+  built.pieces.append(bridges.flat_map(bridge => bridge.pieces()))
+  var joined = Int(open.size), new = 0
+  for end in Survey.of(built.ends()).open {
+    if end.piece >= rest.pieces.size {
+      new += 1
+    } else if open.has(end.name()) {
+      joined -= 1
+    } else {
+      return none
+    }
+  }
+
+  (-joined, new, numbers.size, built.pieces.size - rest.pieces.size, copy numbers)
+}
+
+// Every choice of the candidates that can be built at once.
+fn choices_among(layout: Layout, candidates: [Bridge]) -> List<List<Bridge>> {
+  var choices: List<List<Bridge>> = [[]]
+  for bridge in candidates {
+    footprint = Footprint.of_all(layout, bridge.pieces())
+    fitting = choices.filter(taken => {
+      var allotment = Allotment.new(layout.kinds)
+      for other in taken + [bridge] {
+        if not allotment.try_add(other) { return false }
+      }
+
+      not taken.any(other => other.shares_an_end(bridge))
+        and not Footprint.of_all(layout, taken.flat_map(other => other.pieces()))
+          .overlaps(footprint)
+    })
+
+    choices.append(fitting.map(taken => taken + [bridge]))
+  }
+
+  choices
+}
+
+// Nothing is built on from a suggested switch, so two third ends only meet each other by luck.
+fn has_crossover(layout: Layout, bridges: [Bridge]) -> Bool {
+  var branches = List<End>()
+  for bridge in bridges {
+    var tip = bridge.start.end
+    for way in bridge.ways {
+      if way.branch_at(tip, layout.kinds) is some(branch) { branches.push(branch) }
+      tip = way.exit_from(tip)
+    }
+  }
+
+  branches.any(branch => branches.has(branch.mate()))
+}
+
+// The owner edits the file by hand.
+fn lifted_by_hand(model: Model, numbers: [Int]) -> Layout {
+  var edited = copy model
+  for number in numbers { edited.lift(number) }
+  reader.parse(edited.file)
+}
+
+// Tries every choice of bridges after every lift that the model allows. Returns how many are
+// lifted.
+fn expect_best_lift(model: Model, max_lifted: Int) -> Int {
+  layout = reader.parse(model.file)
+  open = model.survey().1.map(end => copy end.name)
+  var ranks = List<Rank>(), crossover_ranks = List<Rank>()
+  for numbers in model.liftable_sets(max_lifted) + [List<Int>()] {
+    rest = lifted_by_hand(model, numbers)
+    candidates = find_bridges(rest, Floor.of(rest), Survey.of(rest.ends()).open, 3).bridges
+    for choice in choices_among(rest, candidates) {
+      rank = rank_of(open, rest, numbers, choice) else continue
+      if has_crossover(rest, choice) { crossover_ranks.push(rank) } else { ranks.push(rank) }
+    }
+  }
+
+  lifted = lifted_in(layout, max_lifted, 3)
+  numbers = lifted.plan.lifted.map(position => position + 1)
+  expect lifted.complete_up_to == max_lifted
+  expect rank_of(open, lifted_by_hand(model, numbers), numbers, lifted.plan.bridges) is some(rank)
+    and ranks.min() is some(best)
+    and (rank == best or (rank < best and crossover_ranks.has(rank)))
+  numbers.size
+}
+
+test "no lift and choice of bridges beats the plan" (seed: u64) {
+  set_time_limit(120s)
+  _ = expect_best_lift(model_with_strays(seed), 2)
+}
+
+// Generated seeds would pass even if nothing was ever lifted, so these are counted.
+test "the model's layouts have plenty of lifts of each size" {
+  set_time_limit(120s)
+  var sizes = List<Int>()
+  for seed in 0..60 {
+    sizes.push(expect_best_lift(model_with_strays(u64(seed)), 3))
+  }
+
+  for size in 0..=3 { expect sizes.count(each => each == size) >= 5 }
 }

@@ -4,7 +4,8 @@ import random
 import server/scenarios {
   CommandResult, main_host, read_file, run_command, start_command, write_file,
 }
-import ./model { Model, model_with_holes, room_for }
+import ./model { Model, model_with_holes, model_with_strays, number_in, room_for }
+import ./reader
 import ./samples { wooden }
 
 // Runs a test's commands on a machine that has a closed layout, and one that lacks a straight.
@@ -786,5 +787,76 @@ test "a suggestion that closes the layout does so when it's added to the file" w
     expect pasted.stdout.starts_with(
       "The layout closes exactly: 18 pieces, 19 joints, 0 open ends."
     )
+  })
+}
+
+// How many pieces of each kind a file has, on the floor and spare.
+fn stock_in(file: Str) -> List<Int> {
+  layout = reader.parse(file)
+  var stock = layout.kinds.map(kind => Int(kind.spare))
+  for piece in layout.pieces {
+    if not piece.is_lifted { stock[piece.kind] += 1 }
+  }
+
+  stock
+}
+
+// Saves the suggestion for the file "track" in its place, and takes it in the model too. Returns
+// how many pieces it lifts, or none if there's no suggestion.
+fn expect_to_lift_and_save(edit model: Model) -> Int? {
+  before = copy model
+  report = run_command("track --no-sketch -n 3 --lift 2 --save saved").stdout
+  suggestion = section_of(report, "Suggestion")
+  if suggestion.is_empty() { return none }
+
+  if suggestion[0].strip_prefix("lift ") is some(line) {
+    for word in line.cut('#').0.words() { model.lift(word.to_int() else panic("not a number")) }
+  }
+
+  staying = model.on_the_floor()
+  for line in suggestion.filter(line => line.starts_with("from ")) {
+    _ = expect_to_lay(edit model, line)
+  }
+
+  expect room_for(model.laid[before.laid.size..], staying) is not :blocked
+  was_open = before.survey().1
+  for end in model.survey().1 {
+    expect was_open.has(end) or number_in(end.name) > before.laid.size
+  }
+
+  read_back = run_command("saved --no-sketch -n 1")
+  expect_survey(read_back, model)
+  expect section_of(read_back.stdout, "Open ends") == section_of(report, "Ends still open")
+  expect section_of(read_back.stdout, "Gaps") == section_of(report, "Gaps that remain")
+  expect suggestion.last() == "Still spare after that: {model.spares_text()}"
+
+  saved = read_file("saved") else panic("there was a suggestion")
+  expect reader.parse(saved).kinds.map(kind => Int(kind.spare)) == model.spares
+  expect read_file("track") is some(track) and stock_in(saved) == stock_in(track)
+  write_file("track", saved)
+  write_file("saved", "")
+  model.lifted.size - before.lifted.size
+}
+
+// Returns how many rounds lifted something.
+fn expect_to_repeat(seed: u64) -> Int {
+  var model = model_with_strays(seed), rounds = 0
+  write_file("track", model.file)
+  while expect_to_lift_and_save(edit model) is some(lifted) { rounds += Int(lifted > 0) }
+  rounds
+}
+
+test "a saved layout is what the report promised, however often it's saved" (seed: u64)
+    with scenarios {
+  set_time_limit(120s)
+  with_tool(() => { _ = expect_to_repeat(seed) })
+}
+
+test "the model's layouts are often lifted and saved more than once" with scenarios {
+  set_time_limit(120s)
+  with_tool(() => {
+    var rounds = List<Int>()
+    for seed in 0..60 { rounds.push(expect_to_repeat(u64(seed))) }
+    expect rounds.count(count => count >= 1) >= 20 and rounds.count(count => count >= 2) >= 5
   })
 }

@@ -35,6 +35,7 @@ pub type Model {
   pub readonly moves: List<Move>,
   pub readonly spans: List<F64>,  // for each mold, the furthest that it can take the track
   pub readonly laid: List<Laid> = [],
+  pub readonly lifted: List<Int> = [],  // by their numbers
   pub readonly spares: List<Int>,
   pub readonly file: Text,
   pub readonly tip: Tip = Tip { place: Place {}, fitting: :peg },
@@ -265,6 +266,22 @@ pub fn Model.add_spare(edit self, mold: Size) {
   @file += "spare {@molds[mold].name}\n"
 }
 
+// Takes a piece off the floor, and puts it with the spares.
+pub fn Model.lift(edit self, number: Int) {
+  @lifted.push(number)
+  @file += "lift {number}\n"
+  @add_spare(@laid[number - 1].move.mold)
+}
+
+pub fn Model.on_the_floor(self) -> List<Laid> {
+  var pieces = List<Laid>()
+  for position, piece in @laid {
+    if not @lifted.has(position + 1) { pieces.push(piece) }
+  }
+
+  pieces
+}
+
 pub fn Model.spares_text(self) -> Text {
   var words = List<Text>()
   for index, count in @spares {
@@ -300,6 +317,7 @@ pub fn Model.lay_spares(edit self, counted: Str) -> Bool {
 pub fn Model.ends(self) -> List<Named> {
   var ends = List<Named>()
   for position, piece in @laid {
+    if @lifted.has(position + 1) { continue }
     for index in 0..piece.move.ends.size {
       name = "{position + 1}{letters[index]}"
       ends.push(Named { name, tip: piece.move.end_at(piece.at, index) })
@@ -382,6 +400,25 @@ pub fn model_with_holes(seed: u64) -> Model {
     }
 
     model.lay_some(edit rng, rng.between(1, 2))
+  }
+
+  model
+}
+
+// The same, but stray pieces have been laid at some open ends. They may be needed somewhere else.
+pub fn model_with_strays(seed: u64) -> Model {
+  var model = model_with_holes(seed), rng = random.new(~seed)
+  for end in copy model.survey().1 {
+    if rng.chance(0.7) { continue }
+    model.go_to(end.name)
+    for _ in 0..rng.between(1, 2) {
+      mold = model.follow(model.draw_word(edit rng), is_laid: true).mold
+      line = "spare {model.molds[mold].name}\n"
+      if model.file.cut_text(line) is (above, some(below)) {
+        model.file = "{above}{below}"
+        model.spares[mold] -= 1
+      }
+    }
   }
 
   model
