@@ -110,22 +110,13 @@ fn try_lift(
   surveyed = rest.pieces.size + rest.kinds.size
   spent = price_of_surveying * surveyed + floor.disc_count() + prices.bridge + found.spent
   comparisons = max(effort - spent, 0) / price_of_comparing_bridges
-  chosen = choose(rest, found.bridges, comparisons, ends_to_rejoin(open, was_open))
+  bare = open.filter(end => not was_open.has(end))
+  chosen = choose(rest, found.bridges, comparisons, must_join: bare)
   Attempt {
     plan: Plan { ..chosen, lifted },
     is_complete: chosen.is_best and found.complete_up_to == max_pieces,
     spent: spent + price_of_comparing_bridges * chosen.spent,
   }
-}
-
-// The bare ends, and any later end that's stacked on one, since a bridge would join that first.
-fn ends_to_rejoin(open: [PieceEnd], was_open: Set<PieceEnd>) -> List<PieceEnd> {
-  var ends = List<PieceEnd>()
-  for end in open {
-    if not was_open.has(end) or ends.any(bare => bare.end == end.end) { ends.push(end) }
-  }
-
-  ends
 }
 
 // Longer bridges and more kinds make the search's steps slower.

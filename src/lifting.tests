@@ -55,6 +55,12 @@ test "a siding isn't robbed to fill a hole" {
   expect lines_for("lay L:ab 4*E:left; skip A; lay 4*E:left; from 1c lay A", 1 << 60) == []
 }
 
+test "an end isn't laid bare if its bridge would join track that's stacked on it" {
+  lines = "lay L:ab A1; skip A2; lay A; piece T straight 162; spare T"
+  expect lines_for(lines, 1) == ["lift 2", "from 1b lay T"]
+  expect lines_for("{lines}; from 2a lay A", 1) == []
+}
+
 test "a loop with a siding is done once the loop closes" {
   layout = wooden_layout("lay A L:ab 4*E:left A 4*E:left; from 2c lay 20*A2")
   lifted = lifted_in(layout, 20, 8, 20_000)
