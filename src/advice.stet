@@ -72,7 +72,15 @@ pub fn Advice.of(
 // Lets the plan lift some pieces first. The rest of the advice is still about the track as it lies.
 pub fn Advice.with_lifting(take self, layout: Layout, survey: Survey, max_lifted: Int) -> Advice {
   proved require @keeps_to_spares(layout)
-  claim result.keeps_to_spares(layout)
+  claim result.keeps_to_spares(layout) and result.alternatives == @alternatives
+
+  // The owner is given the plan that was found, and only told of lifts that were fully tried.
+  claim if find_lift(layout, survey, @plan, max_lifted, @max_pieces) returns searched {
+    result.plan.lifted == searched.plan.lifted
+      and result.plan.bridges == searched.plan.bridges
+      and result.lifting is some(lifting)
+      and lifting.complete_up_to == searched.complete_up_to
+  }
 
   lifted = find_lift(layout, survey, @plan, max_lifted, @max_pieces)
   is_complete = lifted.complete_up_to == max_lifted

@@ -23,6 +23,11 @@ fn closes(start: End, ways: [Way], finish: End) -> Bool {
 }
 
 pub fn Bridge.pieces(self) -> List<Piece> {
+  claim every kind: Int {
+    result.count(piece => piece.kind == kind and not piece.is_lifted)
+      == @ways.count(way => way.kind == kind)
+  }
+
   var pieces = List<Piece>(), tip = @start.end
   for way in @ways {
     pieces.push(way.piece_at(tip))

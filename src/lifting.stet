@@ -1,5 +1,6 @@
 // Looks for a better plan that first lifts some track. It tries every lift of one piece, then of
 // two, and so on, and bridges what each leaves open just as it would any other layout.
+import ./bridge { no_end_is_shared }
 import ./floor { Floor }
 import ./layout { Layout, PieceEnd }
 import ./plan { Plan, choose }
@@ -22,7 +23,6 @@ pub data Lifted {
 
 // What a plan leaves and takes. The fields are compared in this order, and lower is better.
 data Score {
-  breaks: Int,      // ends of the owner's track that were joined, and are left open
   still_open: Int,  // ends that were open before
   branches: Int,    // open ends of the pieces that are added
   lifted: Int,
@@ -35,6 +35,26 @@ Score is Ordered
 // The best plan with one lift. It may leave a break, if there's no plan that doesn't.
 data Attempt { plan: Plan, is_complete: Bool, spent: Int }
 
+// The plan lifts some pieces, and can be built within the owner's limits.
+spec fn is_allowed(layout: Layout, plan: Plan, max_lifted: Int, max_pieces: Int) -> Bool {
+  1 <= plan.lifted.size <= max_lifted
+    and plan.keeps_to_spares(layout)
+    and no_end_is_shared(plan.bridges)
+    and every bridge in plan.bridges { bridge.ways.size <= max_pieces }
+}
+
+// Each end that's open afterwards was open before, or is on a piece that has been added.
+spec fn has_no_new_break(layout: Layout, before: [PieceEnd], after: [PieceEnd]) -> Bool {
+  every end in after { before.has(end) or end.piece >= layout.pieces.size }
+}
+
+// Fewer of the ends that were open stay so, or just as many do and there are fewer new ones.
+spec fn is_better(before: [PieceEnd], after: [PieceEnd], otherwise: [PieceEnd]) -> Bool {
+  staying = after.count(end => before.has(end))
+  staying_otherwise = otherwise.count(end => before.has(end))
+  staying < staying_otherwise or (staying == staying_otherwise and after.size < otherwise.size)
+}
+
 // `unlifted` is the plan to beat, which lifts nothing.
 pub fn find_lift(
   layout: Layout,
@@ -44,43 +64,67 @@ pub fn find_lift(
   max_pieces: Int,
   effort: Size = usual_effort,
 ) -> Lifted {
+  claim result.plan == unlifted or is_allowed(layout, result.plan, max_lifted, max_pieces)
+
+  // However early it gives up, lifting leaves no new break, and is only suggested if it's better.
+  claim if unlifted.lifted.is_empty()
+      and result.plan.open_ends(layout) returns after
+      and unlifted.open_ends(layout) returns otherwise {
+    result.plan == unlifted
+      or (has_no_new_break(layout, survey.open, after) and is_better(survey.open, after, otherwise))
+  }
+
   runs = Runs.of(layout, survey)
   open = Set.of(survey.open)
-  var best = copy unlifted, best_score = Score.of(layout, open, unlifted)
-  var lifts: List<Lift> = [Lift {}], left = Int(effort)
-  for count in 1..=max_lifted {
-    if lifts.is_empty() or best_score.is_unbeatable(layout, open.size) { break }
+  otherwise_open = unlifted.open_ends(layout)
+  unlifted_score = Score.of(unlifted, open, otherwise_open)
+  var best = copy unlifted, best_score = copy unlifted_score, left = Int(effort)
 
-    var tried = List<Lift>()
-    for shorter in lifts {
-      for lift in runs.grow(shorter) {
-        if left <= 0 { return Lifted { plan: best, complete_up_to: count - 1 } }
-        attempt = try_lift(layout, open, lift.pieces.sorted(), max_pieces, left)
-        left -= attempt.spent
-        score = Score.of(layout, open, attempt.plan)
-        if score.breaks == 0 and score < best_score {
-          best = attempt.plan
-          best_score = score
-        }
-
-        if not attempt.is_complete { return Lifted { plan: best, complete_up_to: count - 1 } }
-        tried.push(lift)
-      }
+  // The lifts that have been tried but not grown, with the smallest first.
+  var tried = Deque<Lift>()
+  tried.push_back(Lift {})
+  while tried.pop_front() is some(smaller) {
+    invariant best_score <= unlifted_score
+    invariant if unlifted.lifted.is_empty() and best.open_ends(layout) returns ends {
+      best == unlifted or is_better(survey.open, ends, otherwise_open)
     }
 
-    lifts = tried
+    done = smaller.pieces.size
+    if done >= max_lifted { break }
+    if best.lifted.size <= done and best_score.is_unbeatable(layout, open.size) { break }
+
+    for lift in runs.grow(smaller) {
+      invariant best_score <= unlifted_score
+      invariant if unlifted.lifted.is_empty() and best.open_ends(layout) returns ends {
+        best == unlifted or is_better(survey.open, ends, otherwise_open)
+      }
+
+      if left <= 0 { return Lifted { plan: best, complete_up_to: done } }
+      attempt = try_lift(layout, open, lift.pieces.sorted(), max_pieces, left)
+      left -= attempt.spent
+
+      // A plan is judged by surveying afresh, and not by what its bridges are meant to join.
+      after = attempt.plan.open_ends(layout)
+      has_break = after.any(end => end.piece < layout.pieces.size and not open.has(end))
+      score = Score.of(attempt.plan, open, after)
+      if not has_break and score < best_score {
+        best = attempt.plan
+        best_score = score
+      }
+
+      if not attempt.is_complete { return Lifted { plan: best, complete_up_to: done } }
+      tried.push_back(lift)
+    }
   }
 
   Lifted { plan: best, complete_up_to: max_lifted }
 }
 
-// A plan is judged by surveying the layout afresh, and not by what its bridges are meant to join.
-fn Score.of(layout: Layout, open: Set<PieceEnd>, plan: Plan) -> Score {
-  after = plan.open_ends(layout)
+fn Score.of(plan: Plan, before: Set<PieceEnd>, after: [PieceEnd]) -> Score {
+  still_open = after.count(end => before.has(end))
   Score {
-    breaks: after.count(end => end.piece < layout.pieces.size and not open.has(end)),
-    still_open: after.count(end => open.has(end)),
-    branches: after.count(end => end.piece >= layout.pieces.size),
+    still_open,
+    branches: after.size - still_open,
     lifted: plan.lifted.size,
     laid: plan.laid_count(),
     positions: plan.lifted,
@@ -101,6 +145,10 @@ fn try_lift(
   max_pieces: Int,
   effort: Size,
 ) -> Attempt {
+  claim result.plan.lifted == lifted and result.plan.keeps_to_spares(layout)
+  claim no_end_is_shared(result.plan.bridges)
+  claim every bridge in result.plan.bridges { bridge.ways.size <= max_pieces }
+
   rest = layout.after_lifting(lifted)
   open = Survey.of(rest.ends()).open
   floor = Floor.of(rest)

@@ -170,6 +170,10 @@ fn Option.conflicts_with(self, other: Option) -> Bool {
 }
 
 fn Draft.add_if_possible(edit self, options: [Option], index: Size) {
+  proved require @is_drawn_from(options) and no_end_is_shared(@allotment.bridges)
+  claim @is_drawn_from(options) and no_end_is_shared(@allotment.bridges)
+  claim @allotment.spares == old @allotment.spares
+
   option = options[index]
   if @chosen.any(other => options[other].conflicts_with(option)) { return }
   if not @allotment.try_add(option.bridge) { return }
@@ -179,6 +183,10 @@ fn Draft.add_if_possible(edit self, options: [Option], index: Size) {
 
 // Returns the index of the option that was removed.
 fn Draft.remove_last(edit self, options: [Option]) -> Size {
+  proved require @is_drawn_from(options) and no_end_is_shared(@allotment.bridges)
+  claim @is_drawn_from(options) and no_end_is_shared(@allotment.bridges)
+  claim @allotment.spares == old @allotment.spares
+
   index = @chosen.pop() else panic("only a draft with bridges is backtracked")
   @allotment.remove_last()
   @cost = minus(@cost, options[index].cost)
@@ -195,8 +203,20 @@ pub fn Plan.applied_to(self, layout: Layout) -> Layout {
       == kind.spare + layout.count_among(@lifted, index) - used(@bridges, index)
   }
 
+  // No piece is gained or lost.
+  claim every index, kind in layout.kinds {
+    result.count_laid(index) + result.kinds[index].spare == layout.count_laid(index) + kind.spare
+  }
+
   var built = layout.after_lifting(@lifted)
   for done, bridge in @bridges {
+    invariant every index in 0..layout.kinds.size {
+      built.count_laid(index)
+        == layout.count_laid(index)
+          - layout.count_among(@lifted, index)
+          + used(@bridges[..done], index)
+    }
+
     built.pieces.append(bridge.pieces())
     for at, way in bridge.ways {
       invariant every index, kind in layout.kinds {

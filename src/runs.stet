@@ -32,6 +32,8 @@ pub fn Runs.of(layout: Layout, survey: Survey) -> Runs {
 // The lifts that take one more piece, in the last run or in a new one after it. Growing the empty
 // lift again and again reaches each lift just once.
 pub fn Runs.grow(self, lift: Lift) -> List<Lift> {
+  claim every each in result { each.pieces.size == lift.pieces.size + 1 }
+
   var grown = List<Lift>()
   if lift.last_bare is some(end) and @lift_from(end, lift, lift.next_open) is some(longer) {
     grown.push(longer)

@@ -22,7 +22,7 @@ pub data Overlay {
   lifted: List<Size> = [],  // the positions of the laid pieces that come up first
 }
 
-pub fn Overlay.lifts(self, laid: Stretch) -> Bool { @lifted.has(laid.number - 1) }
+pub fn Overlay.lifts(self, laid: Stretch) -> Bool { @lifted.has(Size(laid.number - 1)) }
 
 // A chord of this many radians is within a thousandth of the radius from its arc.
 const chord_angle = 0.08
