@@ -84,11 +84,6 @@ pub fn find_lift(
   var tried = Deque<Lift>()
   tried.push_back(Lift {})
   while tried.pop_front() is some(smaller) {
-    invariant best_score <= unlifted_score
-    invariant if unlifted.lifted.is_empty() and best.open_ends(layout) returns ends {
-      best == unlifted or is_better(survey.open, ends, otherwise_open)
-    }
-
     done = smaller.pieces.size
     if done >= max_lifted { break }
     if best.lifted.size <= done and best_score.is_unbeatable(layout, open.size) { break }

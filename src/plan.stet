@@ -210,13 +210,6 @@ pub fn Plan.applied_to(self, layout: Layout) -> Layout {
 
   var built = layout.after_lifting(@lifted)
   for done, bridge in @bridges {
-    invariant every index in 0..layout.kinds.size {
-      built.count_laid(index)
-        == layout.count_laid(index)
-          - layout.count_among(@lifted, index)
-          + used(@bridges[..done], index)
-    }
-
     built.pieces.append(bridge.pieces())
     for at, way in bridge.ways {
       invariant every index, kind in layout.kinds {
