@@ -4,6 +4,9 @@
 - Should `--lift` take up track that's joined to nothing? A run has to stop at a piece that stays,
   so it doesn't. For `lay 9*E:left` it says that lifting doesn't help, though `lift 9` would close
   the circle.
+- Should the suggestion look for two new switches whose third ends meet each other? It doesn't, as
+  nothing is built on from a suggested switch, so a lift that's only better for that can be missed.
+  If they happen to meet, the report counts them as joined.
 - Should `--save` keep a comment that's on a `spare` line? It goes with its line, since it may
   describe counts that are no longer true.
 
@@ -50,11 +53,8 @@
   unless a switch joins some other end in only one of them.
 - A spare switch may be part of a bridge. The report says if its third end joins an open end too,
   and otherwise lists it as open.
-- The suggestion joins the most open ends, then leaves the fewest new ones at its switches, then
-  lifts the fewest pieces, then lays the fewest, then lifts the lowest numbers. It chooses among
+- The suggestion is ranked as README.md says for lifting, even without `--lift`. It chooses among
   the ways that were found, in the one order that was found for each.
-- The choice doesn't look for two suggested switches whose third ends would meet each other, with or
-  without lifting. If they happen to, the report counts them as joined.
 - A bare end counts as joined again if the third end of a suggested switch joins it.
 - The search gives up after 4 million tries, and says what length it finished. Choosing the
   suggestion has a limit too, and the report says when it was reached.

@@ -7,6 +7,7 @@ draws the result. Each coordinate is kept as a + b√2 with integers a and b, so
     stet build                                           # writes tmp/main
     tmp/main examples/strained.track                     # looks closed, but is 4.66 mm off
     tmp/main examples/shortcut.track --svg tmp/plan.svg  # two gaps, bridged from the spares
+    tmp/main examples/pushed.track --lift 4              # closed by lifting and relaying
 
 The second example's report ends with this, and a sketch:
 
@@ -16,11 +17,12 @@ The second example's report ends with this, and a sketch:
       That takes 3 pieces, and closes the layout exactly.
       Still spare after that: 2*A1 2*A2 E
 
-To take a suggestion, add its `from` lines to the file, and update your `spare` line. A gap that's
-too small for any piece can't be bridged as it is, so move a few pieces from `lay` to `spare`.
+To take a suggestion, use `--save`. A gap that's too small for any piece can't be bridged as it is,
+so use `--lift`.
 
 A suggestion that leaves ends open doesn't mean that your spares can't close them. It tries each
-handful of pieces in one order, and no bridge starts from a switch that's only been suggested.
+handful of pieces in one order, and no bridge starts from a switch that's only been suggested. Nor
+does it look for two suggested switches whose third ends would meet. Lifting has the same limits.
 
 | Option | Meaning |
 |-|-|
@@ -33,7 +35,41 @@ handful of pieces in one order, and no bridge starts from a switch that's only b
 
 With no file, it reads standard input. It exits with 0 if the layout closes, 1 if an end is open,
 2 for bad input, and 3 if output couldn't be written. If the report is cut off, as by `| head`, it
-may stop with 141 before the picture is saved.
+may stop with 141 before anything is saved.
+
+## Lifting track
+
+With `--lift N`, the suggestion may first take up to N pieces off the floor. The report above it
+still describes the track as it lies. The third example gives:
+
+    Suggestion:
+      lift 1 11 12 13  # 2*A 2*E
+      from 2a lay E:right D E:right  # joins 10b
+      That lifts 4 pieces, lays 3 pieces, and closes the layout exactly.
+      Still spare after that: 2*A
+
+- Pieces come up in runs. A run starts at an open end, has no switch, and stops at a piece that
+  stays, whose end it lays bare.
+- Every bare end has to be joined again, by a bridge or by meeting another end directly.
+- Lifted pieces are spare for any of the suggestion's bridges, and their floor is free.
+- The suggestion joins the most open ends, a bare end standing for the one that its run started at.
+  Then it leaves the fewest new ones, lifts the fewest pieces, lays the fewest, and lifts the lowest
+  numbers.
+
+The sketch leaves the lifted pieces out, and the picture shows them faintly. If nothing is lifted
+and ends stay open, the report says "Lifting up to N pieces doesn't help."
+
+Lifting gives up after a few seconds' work. The report then says how many pieces were fully tried,
+and the suggestion is the best so far. A loop of 40 pieces with a dozen spares usually finishes
+`--lift 6` in under a second. Many open ends make it stop sooner, and so do half a dozen spare
+switches that both flip and have clips. A smaller `-n` lets it get further.
+
+## Saving a suggestion
+
+`--save FILE` writes your lines and comments as they were, less the `spare` lines. Then come the
+suggestion's `lift` and `from` lines, and a `spare` line for anything that's still spare. With no
+suggestion, nothing is saved, and standard error says so. The exit code still describes the layout
+as it was read. Neither `--save` nor `--svg` will overwrite the layout, and they can't share a file.
 
 ## The layout file
 
@@ -90,40 +126,53 @@ Bridges are searched for between all of the open ends, whichever are paired.
 Proved:
 - Two ends are joined only if their positions are equal, they point opposite ways and their
   connectors fit. No two ends that could join are both left open.
-- Each end of each laid piece is listed exactly once: in one joint, or as open.
+- Each end of each laid piece is listed exactly once: in one joint, or as open. A lifted piece has
+  no ends.
 - The gaps are just those that the three rules above call for, and each is listed once. Facing,
   distances and ties are decided exactly.
 - Two different pairs of integers never stand for the same coordinate. A step keeps its exact length
   in all eight directions, and backing out of a piece returns to where you came in.
-- No bridge uses more of any piece than is spare, and nor do a suggestion's bridges taken together.
-  That holds for all advice that's handed to the report or the SVG. What's still spare afterwards is
-  what you had, less what the suggestion uses.
-- A bridge runs between two open ends, and has no more pieces than you allowed. Each of its pieces
-  has the shape and the connectors of the spare that it's counted as, and is only face down if it
-  flips. No open end is counted for two of a suggestion's bridges.
+- No bridge that's listed on its own uses more of any piece than is spare. A suggestion's bridges
+  together use no more than the spares and the pieces that it lifts. That holds for all advice
+  that's handed to the report or the SVG.
+- What's still spare afterwards is what you had, plus what the suggestion lifts, less what it uses.
+  Of each kind, you have as many pieces as before, on the floor and spare.
+- A bridge runs between two ends that are open or laid bare, and has no more pieces than you
+  allowed. Each of its pieces has the shape and the connectors of the spare that it's counted as,
+  and is only face down if it flips. No end is counted for two of a suggestion's bridges.
+- A suggestion lifts no more pieces than you allowed.
 - A piece's list of ways to be laid has every way that it can be, or one that lays the same track.
   Laid in one of those ways, it's entered and left where the search expects.
 
 The proofs start from the layout as it was read, and stop before anything is put into words or
 drawn. They say nothing about a run that panics, as one would if a coordinate outgrew 64 bits. Those
-about bridges would also hold for a search that found none.
+about bridges and lifting would also hold for a search that found none.
 
-Checked on every run: each bridge is followed piece by piece, and has to join both of its ends.
+Checked on every run:
+- Each bridge is followed piece by piece, and has to join both of its ends.
+- The layout is surveyed afresh as each lift would leave it. A lift is only suggested if every end
+  that's then open was open before or is on an added piece, and the result is better than without
+  lifting. It's proved that no lift gets past this check, even when the search gives up.
 
 Only tested, mostly against a model that shares no code with the program (src/model.tests). It
 draws small sets of straights, curves and switches, with any connectors:
-- Reading the file, turning its pieces to fit, working out where each piece's ends are, and the
-  joints and open ends that the report prints.
+- Reading the file and its `lift` lines, turning its pieces to fit, working out where each piece's
+  ends are, and the joints and open ends that the report prints.
 - That the search misses no bridge that has room, and offers none that runs across track (against
   trying every sequence, up to eight pieces). Longer bridges have only an example.
 - That a switch's third end joins the open end that it's said to.
 - That a whole suggestion, as it's printed, can be laid from the spares and joins the ends that it
   names. Added to the file, it leaves the open ends and gaps that the report promised.
+- That the lifts which are tried are just the runs that the rule allows.
+- That a saved layout reads back with the open ends and spares that the report promised, and with
+  the same pieces in all, when it's lifted and saved again and again.
 
 Only tested, in other ways:
-- That the suggestion is the best one (against trying every choice of the bridges that were found).
+- That the suggestion is the best one (against trying every choice of the bridges that were found,
+  after every lift of up to three pieces).
+- That lifting stops within seconds, and that the number which it then gives was fully tried.
 - That a run of pieces with a switch in it, once it's taken up, is put back or bettered.
-- That the picture never replaces the layout, however that was read.
+- That neither saved file replaces the layout, however that was read, or replaces the other.
 - The order of the gaps, that only a gap of 0 reads as 0 mm, and that an exact offset reads back.
 - That the floor which a piece is taken to cover lies inside the piece, at any size.
 - The rest of the report's text, the overlaps that it notes, and the drawings.
