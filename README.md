@@ -137,9 +137,9 @@ Proved:
   that's handed to the report or the SVG.
 - What's still spare afterwards is what you had, plus what the suggestion lifts, less what it uses.
   Of each kind, you have as many pieces as before, on the floor and spare.
-- A bridge runs between two ends that are open or laid bare, and has no more pieces than you
-  allowed. Each of its pieces has the shape and the connectors of the spare that it's counted as,
-  and is only face down if it flips. No end is counted for two of a suggestion's bridges.
+- A bridge has no more pieces than you allowed. Each of its pieces has the shape and the connectors
+  of the spare that it's counted as, and is only face down if it flips. No end is counted for two of
+  a suggestion's bridges. If nothing is lifted, a bridge runs between two open ends.
 - A suggestion lifts no more pieces than you allowed.
 - A piece's list of ways to be laid has every way that it can be, or one that lays the same track.
   Laid in one of those ways, it's entered and left where the search expects.
@@ -163,7 +163,8 @@ draws small sets of straights, curves and switches, with any connectors:
 - That a switch's third end joins the open end that it's said to.
 - That a whole suggestion, as it's printed, can be laid from the spares and joins the ends that it
   names. Added to the file, it leaves the open ends and gaps that the report promised.
-- That the lifts which are tried are just the runs that the rule allows.
+- That the lifts which are tried are just the runs that the rule allows, and that a suggestion which
+  lifts can be laid as it's printed.
 - That a saved layout reads back with the open ends and spares that the report promised, and with
   the same pieces in all, when it's lifted and saved again and again.
 

@@ -78,6 +78,10 @@ pub fn Layout.after_lifting(self, positions: [Size]) -> Layout {
       and result.count_laid(index) == @count_laid(index) - @count_among(positions, index)
   }
 
+  claim every index, kind in @kinds {
+    result.kinds[index] == Kind { ..kind, spare: result.kinds[index].spare }
+  }
+
   var after = copy self
   for position in positions {
     edit piece = after.pieces[position]

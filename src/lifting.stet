@@ -40,7 +40,9 @@ spec fn is_allowed(layout: Layout, plan: Plan, max_lifted: Int, max_pieces: Int)
   1 <= plan.lifted.size <= max_lifted
     and plan.keeps_to_spares(layout)
     and no_end_is_shared(plan.bridges)
-    and every bridge in plan.bridges { bridge.ways.size <= max_pieces }
+    and every bridge in plan.bridges {
+      bridge.ways.size <= max_pieces and every way in bridge.ways { way.is_real(layout.kinds) }
+    }
 }
 
 // Each end that's open afterwards was open before, or is on a piece that has been added.
@@ -84,6 +86,14 @@ pub fn find_lift(
   var tried = Deque<Lift>()
   tried.push_back(Lift {})
   while tried.pop_front() is some(smaller) {
+    // Each new best beats the last, and so it beats the plan that lifts nothing.
+    invariant best_score <= unlifted_score
+
+    // A better score can't come from the pieces lifted, so it comes from the ends left open.
+    invariant if unlifted.lifted.is_empty() and best.open_ends(layout) returns ends {
+      best == unlifted or is_better(survey.open, ends, otherwise_open)
+    }
+
     done = smaller.pieces.size
     if done >= max_lifted { break }
     if best.lifted.size <= done and best_score.is_unbeatable(layout, open.size) { break }
@@ -142,7 +152,9 @@ fn try_lift(
 ) -> Attempt {
   claim result.plan.lifted == lifted and result.plan.keeps_to_spares(layout)
   claim no_end_is_shared(result.plan.bridges)
-  claim every bridge in result.plan.bridges { bridge.ways.size <= max_pieces }
+  claim every bridge in result.plan.bridges {
+    bridge.ways.size <= max_pieces and every way in bridge.ways { way.is_real(layout.kinds) }
+  }
 
   rest = layout.after_lifting(lifted)
   open = Survey.of(rest.ends()).open
