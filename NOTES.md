@@ -1,14 +1,10 @@
 # Notes
 
 ## Open questions about the spec
-- Should `--lift` take up track that's joined to nothing? A run has to stop at a piece that stays,
-  so it doesn't. For `lay 9*E:left` it says that lifting doesn't help, though `lift 9` would close
-  the circle.
-- Should the suggestion look for two new switches whose third ends meet each other? It doesn't, as
-  nothing is built on from a suggested switch, so a lift that's only better for that can be missed.
-  If they happen to meet, the report counts them as joined.
-- Should `--save` keep a comment that's on a `spare` line? It goes with its line, since it may
-  describe counts that are no longer true.
+- What should `--save` write when the suggestion lays borrowed pieces, so that more of a kind are on
+  the floor than I own? Such a file is refused, but rule 11 says that a saved one reads back. So it
+  adds a line such as `own A  # borrowed, and now laid`, and those pieces count as mine from then on.
+  The other way would be to let a `spare` line cover pieces that are on the floor.
 
 ## Rules that must always hold
 1. Two ends join only when they're in exactly the same place, point opposite ways, and have
@@ -27,7 +23,13 @@
 10. If I'm told that lifting up to some number of pieces doesn't help, that number was fully tried.
 11. A saved layout reads back with just the open ends and spares that the report promised. No piece
     is gained or lost, however often I repeat this.
-12. A `lift` line moves, turns and renumbers nothing else, and doesn't change the spares.
+12. A `lift` line moves, turns and renumbers nothing else. It puts a piece back with the spares only
+    if an `own` line names its kind.
+13. A file with `own` lines gets the same report as it would if I had counted the spares correctly
+    by hand: what I own, less what's on the floor, plus any `spare` lines.
+14. A file with no `own` line gets its spares from its `spare` lines alone, and the same answers as
+    it did before there were `own` lines.
+15. A layout with more of a kind on the floor than its `own` lines give is refused.
 
 ## Other rules
 - The end of a siding is an open end.
@@ -42,10 +44,13 @@
 - A `lay` or `skip` after a `lift` line goes on from where the track had got to, even if that piece
   was lifted.
 - A file that lays no pieces, or lifts them all, is refused.
+- A mistake on any line is reported before having too many of a kind on the floor.
 - Neither a picture nor a layout is ever saved over the layout's file, or over one with just the
   same contents, since a layout that's piped in may have come from there.
 - The lines that `--save` adds end in CR LF if the file's first line does. A count of over 1,000
-  spares is split, so that it reads back.
+  is split, so that it reads back.
+- A suggestion uses my own pieces before borrowed ones, so `--save` keeps those on the `spare` line
+  for as long as it can.
 - If the picture can't be written, the layout isn't saved either.
 - A bridge doesn't overlap laid track, itself, or another bridge in the suggestion, and "no bridge"
   means none of that kind. Overlap is approximate: pieces that only graze each other may pass.

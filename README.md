@@ -22,7 +22,8 @@ so use `--lift`.
 
 A suggestion that leaves ends open doesn't mean that your spares can't close them. It tries each
 handful of pieces in one order, and no bridge starts from a switch that's only been suggested. Nor
-does it look for two suggested switches whose third ends would meet. Lifting has the same limits.
+does it look for two suggested switches whose third ends would meet, though if they happen to,
+they count as joined. Lifting has the same limits.
 
 | Option | Meaning |
 |-|-|
@@ -49,7 +50,8 @@ still describes the track as it lies. The third example gives:
       Still spare after that: 2*A
 
 - Pieces come up in runs. A run starts at an open end, has no switch, and stops at a piece that
-  stays, whose end it lays bare.
+  stays, whose end it lays bare. So track that's joined to nothing isn't lifted: `lay 9*E:left` is
+  told that lifting doesn't help, though `lift 9` would close the circle.
 - Every bare end has to be joined again, by a bridge or by meeting another end directly.
 - Lifted pieces are spare for any of the suggestion's bridges, and their floor is free.
 - The suggestion joins the most open ends, a bare end standing for the one that its run started at.
@@ -66,10 +68,13 @@ switches that both flip and have clips. A smaller `-n` lets it get further.
 
 ## Saving a suggestion
 
-`--save FILE` writes your lines and comments as they were, less the `spare` lines. Then come the
-suggestion's `lift` and `from` lines, and a `spare` line for anything that's still spare. With no
-suggestion, nothing is saved, and standard error says so. The exit code still describes the layout
-as it was read. Neither `--save` nor `--svg` will overwrite the layout, and they can't share a file.
+`--save FILE` writes your lines and comments as they were, less the `spare` lines. A comment on a
+`spare` line goes with its line. Then come the suggestion's `lift` and `from` lines, and a `spare`
+line for anything that's still spare.
+
+With no suggestion, nothing is saved, and standard error says so. The exit code still describes the
+layout as it was read. Neither `--save` nor `--svg` will overwrite the layout, and they can't share
+a file.
 
 ## The layout file
 
