@@ -89,12 +89,20 @@ a file.
     lay 4*E:left
     from 1c lay E:right  # go on from the first piece's end c
     lift 3 4             # take up the third and fourth pieces
-    spare 2*A E          # what you have besides the pieces that are laid
+    own 12*E 4*A         # all that you have of these kinds, on the floor or not
+    spare 2*A Q          # what you have besides, such as borrowed pieces
 
 - A piece has ends a and b, and a switch also has c. Pieces are numbered as they're laid, so `3b` is
   an end of the third.
 - `lift` takes up pieces that are laid above it. They're no longer counted or drawn, have no ends
-  and cover no floor. Nothing else moves or is renumbered, and they aren't added to your spares.
+  and cover no floor. Nothing else moves or is renumbered. They're only added to your spares if an
+  `own` line names their kind.
+- `own` saves you counting spares. For each kind that it names, even as `0*D`, they're what you own
+  less what's on the floor once the whole file is read. Skipped and lifted pieces aren't on the
+  floor. It may stand anywhere below the `piece` lines that it names, and several add up.
+- `spare` adds its pieces on top of that. They're the only spares of a kind that no `own` line names.
+- Having more of a kind on the floor than you own is bad input, whatever the `spare` lines say. If
+  you lay a borrowed piece, move it to an `own` line.
 - `ends` gives each end's connector, in that order. A `peg` fits a `socket`, and a `clip` fits a
   `clip`. Unless you say otherwise, a is a socket and the others are pegs.
 - Lay a straight as `A`, and a curve as `E:left` or `E:right`. They're turned so that their

@@ -29,6 +29,16 @@ pub spec fn count_named(ends: [PieceEnd], position: Size, index: EndIndex) -> In
 // How many pieces are on the floor.
 pub fn Layout.laid_count(self) -> Size { @pieces.count(piece => not piece.is_lifted) }
 
+// The same, for each kind of piece.
+pub fn Layout.laid_counts(self) -> List<Size> {
+  var counts = List.filled(@kinds.size, Size(0))
+  for piece in @pieces {
+    if not piece.is_lifted { counts[piece.kind] += 1 }
+  }
+
+  counts
+}
+
 // Every end of every piece on the floor, in the order that the pieces were laid.
 pub fn Layout.ends(self) -> List<PieceEnd> {
   claim every position: Size {

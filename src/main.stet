@@ -6,6 +6,7 @@ import system
 import ./advice { Advice }
 import ./floor { Floor }
 import ./layout { Layout }
+import ./owning
 import ./picture
 import ./reader
 import ./report
@@ -54,7 +55,15 @@ claim before io.save(path, _) { last holds_layout(path, _, _) returned false }
 type Failure { outcome: Outcome, message: Text }
 
 fn read_layout(text: Str) -> Layout {
-  layout = reader.parse(text) catch e { fail bad_input("line {e.line_number}: {e.message}") }
+  layout = reader.parse(text) catch e {
+    fail bad_input(match e {
+      reader.Mistake(mistake) => "line {mistake.line_number}: {mistake.message}"
+      owning.Shortage(short) => {
+        "the layout has {short.laid} of {short.name} on the floor, but you own {short.owned}"
+      }
+    })
+  }
+
   if layout.pieces.is_empty() { fail bad_input("the layout lays no pieces") }
   if layout.laid_count() == 0 { fail bad_input("the layout lifts all of its pieces") }
   layout

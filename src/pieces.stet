@@ -14,6 +14,7 @@ pub data Kind {
   routes: Routes,
   can_flip: Bool = false,  // it has rails on both faces
   spare: Size = 0,         // how many the owner has, besides those in the layout
+  owned: Size? = none,     // what the `own` lines add up to, if any of them names this kind
 }
 
 // 0 is end a, 1 is b and 2 is c.

@@ -3,6 +3,7 @@ import ./chain { Chain, Choices, Link }
 import ./geometry { Length, Shape, max_length, micrometers_per_mm }
 import ./joints { Connector, End }
 import ./layout { Layout, Width }
+import ./owning { with_unlaid_as_spares }
 import ./pieces { Kind, Route, end_letter }
 
 pub data Mistake { line_number: Int, message: Text }
@@ -35,7 +36,7 @@ pub fn parse(text: Str) -> Layout {
 
   reader.chain.lay_in(edit reader.layout)
   for index, is_lifted in reader.is_lifted { reader.layout.pieces[index].is_lifted = is_lifted }
-  reader.layout
+  with_unlaid_as_spares(reader.layout)
 }
 
 fn words_in(line: Str) -> List<Str> { line.cut('#').0.words().list() }
@@ -47,6 +48,7 @@ fn Reader.read_line(edit self, line: [Str]) {
   match words.next("a command") {
     "piece" => @define(read_kind(edit words))
     "width" => @layout.width = read_width(edit words)
+    "own" => for word in words.all_left("pieces, such as 4*A") { @add_owned(word) }
     "spare" => for word in words.all_left("pieces, such as 4*A") { @add_spares(word) }
     "lay" => @follow_all(edit words, is_laid: true)
     "skip" => @follow_all(edit words, is_laid: false)
@@ -56,7 +58,7 @@ fn Reader.read_line(edit self, line: [Str]) {
       @chain = Chain { start: @find_end(words.next("an end, such as 3c")) }
       if words.accept("lay") { @follow_all(edit words, is_laid: true) }
     }
-    other => fail expected("piece, width, spare, lay, skip, lift or from", other)
+    other => fail expected("piece, width, own, spare, lay, skip, lift or from", other)
   }
 
   if words.rest.first() is some(extra) { fail expected("the end of the line", extra) }
@@ -68,6 +70,12 @@ fn Reader.define(edit self, take kind: Kind) {
   }
 
   @layout.kinds.push(kind)
+}
+
+fn Reader.add_owned(edit self, word: Str) {
+  (count, name) = split_count(word)
+  edit kind = @layout.kinds[@find_kind(name)]
+  kind.owned = (kind.owned else 0) + count
 }
 
 fn Reader.add_spares(edit self, word: Str) {

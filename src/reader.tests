@@ -3,7 +3,10 @@ import ./model { Model }
 import ./samples { wooden, wooden_layout }
 
 fn mistake_in(lines: Str) -> Text {
-  _ = wooden_layout(lines) catch mistake { return "{mistake.line_number}: {mistake.message}" }
+  _ = wooden_layout(lines) catch Mistake(mistake) {
+    return "{mistake.line_number}: {mistake.message}"
+  }
+
   "none"
 }
 
@@ -82,7 +85,7 @@ test "skip leaves a hole where its pieces would be" {
 
 test "a mistake is reported with its line" {
   expect mistake_in("go A")
-    == "8: expected piece, width, spare, lay, skip, lift or from, but found 'go'"
+    == "8: expected piece, width, own, spare, lay, skip, lift or from, but found 'go'"
   expect mistake_in("width 4.9") == "8: track is at least 5 mm wide"
   expect mistake_in("lay") == "8: expected pieces, such as A 4*E:left, but the line ends"
   expect mistake_in("lay A;;lay Z") == "10: no piece called 'Z' has been defined above this line"
@@ -101,6 +104,13 @@ test "a mistake is reported with its line" {
     == "8: expected peg, socket or clip, for each end, but the line ends"
   expect mistake_in("piece B switch straight 1 straight 1")
     == "8: a switch's two routes have to differ"
+}
+
+test "an own line has the same mistakes refused as a spare line" {
+  words = each("", "Z", "A Z", "E:left", "1001*A", "-1*A", "*A", "2*", "2*2*A", "2 A")
+  rest = "{words}; piece Z straight 1"
+  expect mistake_in("own {rest}").starts_with("8: ")
+  expect mistake_in("own {rest}") == mistake_in("spare {rest}")
 }
 
 test "from has to name an end that exists" {
@@ -140,7 +150,7 @@ test "a piece above a lift line is still turned to fit those below it" {
 }
 
 test "a damaged file is read or refused, with no panic" (position: u16, noise: Text) {
-  text = wooden + "spare 2*A\nlay L:ab 2*E:left\nfrom 1c\nskip A\nlift 2 3\n"
+  text = wooden + "spare 2*A\nown 3*E L\nlay L:ab 2*E:left\nfrom 1c\nskip A\nlift 2 3\n"
   at = Int(position) % text.size
   _ = parse("{text[..at]}{noise}{text[at + 1..]}") catch _ { Layout {} }
 }
