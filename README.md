@@ -72,6 +72,11 @@ switches that both flip and have clips. A smaller `-n` lets it get further.
 `spare` line goes with its line. Then come the suggestion's `lift` and `from` lines, and a `spare`
 line for anything that's still spare.
 
+Your `own` lines stay, so that `spare` line leaves out the spares that they give. Your own pieces are
+used before borrowed ones. If the suggestion does lay borrowed pieces of a kind that you own, they
+move to a line such as `own A  # borrowed, and now laid`, or the saved file would be refused. Delete
+that line once you've lifted them and given them back.
+
 With no suggestion, nothing is saved, and standard error says so. The exit code still describes the
 layout as it was read. Neither `--save` nor `--svg` will overwrite the layout, and they can't share
 a file.

@@ -813,6 +813,18 @@ test "a suggestion lifts and relays with what's owned" with scenarios {
   expect_report(layout, strained_findings + strained_suggestion, "--lift 4")
 }
 
+test "what a saved suggestion lifts is spare just once, whether or not it's owned" with scenarios {
+  own = each("own 4*A 8*E", "own 4*A", "own 8*E", "own 4*A D 8*E")
+  with_tool(() => {
+    write_file("loop", "{strained_loop}{own}\n")
+    expect run_command("loop --no-sketch --lift 4 --save fixed")
+      == CommandResult { exit_code: 1, stdout: strained_findings + strained_suggestion }
+    expect run_command("fixed").exit_code == 0
+    expect read_file("fixed") is some(fixed)
+      and reader.parse(fixed).kinds.map(kind => Int(kind.spare)) == [2, 0, 0]
+  })
+}
+
 test "a piece too many is refused, unless it's lifted again" with scenarios {
   layout = "piece E curve 202 left flips\nown 8*E\nlay 9*E:left\n"
   closed = """

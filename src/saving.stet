@@ -1,5 +1,6 @@
 // Writes a layout file in which the suggestion has been taken.
 import ./layout { Layout }
+import ./owning { entries_to_save }
 import ./plan { Plan }
 import ./reader { is_spare_line, max_repeats }
 import ./report { counted, plan_lines }
@@ -11,17 +12,23 @@ pub fn layout_file(source: Str, layout: Layout, plan: Plan) -> Text {
   if not text.ends_with("\n") { text += newline }
   for line in plan_lines(layout, plan) { text += "{line}{newline}" }
 
-  spares = spare_words(plan.applied_to(layout))
+  entries = entries_to_save(plan.applied_to(layout))
+  borrowed = words_for(layout, entries.map(entry => entry.borrowed_laid))
+  spares = words_for(layout, entries.map(entry => entry.spare))
+  if not borrowed.is_empty() {
+    text += "own {borrowed.join(" ")}  # borrowed, and now laid{newline}"
+  }
+
   if not spares.is_empty() { text += "spare {spares.join(" ")}{newline}" }
   text
 }
 
-// A count that's too large for one word is split among several.
-fn spare_words(layout: Layout) -> List<Text> {
+// There's a count for each kind of piece. One that's too large for a word is split among several.
+fn words_for(layout: Layout, counts: [Size]) -> List<Text> {
   var words = List<Text>()
-  for kind in layout.kinds {
-    for written in 0..kind.spare by max_repeats {
-      words.push(counted(min(kind.spare - written, max_repeats), kind.name))
+  for index, count in counts {
+    for written in 0..count by max_repeats {
+      words.push(counted(min(count - written, max_repeats), layout.kinds[index].name))
     }
   }
 
