@@ -995,6 +995,23 @@ test "a suggestion that closes the layout does so when it's added to the file" w
   })
 }
 
+test "own lines give the same report and picture as counting by hand" (seed: u64) with scenarios {
+  set_time_limit(120s)
+  var model = model_with_strays(seed), rng = random.new(seed)
+  for number in 2..=model.laid.size {
+    if rng.chance(0.2) { model.lift(number) }
+  }
+
+  options = "-n 3{if rng.chance(0.5) { " --lift 1" } else { "" }}"
+  with_tool(() => {
+    by_hand = run_command("{options} --svg by_hand.svg", input: model.file)
+    expect_survey(by_hand, model)
+    expect run_command("{options} --svg owned.svg", input: model.file_with_own_lines(seed))
+      == by_hand
+    expect read_file("owned.svg") == read_file("by_hand.svg")
+  })
+}
+
 // How many pieces of each kind a file has, on the floor and spare.
 fn stock_in(file: Str) -> List<Int> {
   layout = reader.parse(file)
@@ -1045,8 +1062,13 @@ fn expect_to_lift_and_save(edit model: Model) -> Int? {
 
 // Returns how many rounds lifted something.
 fn expect_to_repeat(seed: u64) -> Int {
-  var model = model_with_strays(seed), rounds = 0
-  write_file("track", model.file)
+  model = model_with_strays(seed)
+  expect_to_repeat_from(model, model.file)
+}
+
+fn expect_to_repeat_from(start: Model, file: Str) -> Int {
+  var model = copy start, rounds = 0
+  write_file("track", file)
   while expect_to_lift_and_save(edit model) is some(lifted) { rounds += Int(lifted > 0) }
   rounds
 }
@@ -1063,5 +1085,29 @@ test "the model's layouts are often lifted and saved more than once" with scenar
     var rounds = List<Int>()
     for seed in 0..60 { rounds.push(expect_to_repeat(u64(seed))) }
     expect rounds.count(count => count >= 1) >= 20 and rounds.count(count => count >= 2) >= 5
+  })
+}
+
+// Strays are often lifted, and plain holes take more of the spares.
+fn expect_to_repeat_with_own_lines(seed: u64) -> Int {
+  model = if seed % 2 == 0 { model_with_strays(seed) } else { model_with_holes(seed) }
+  expect_to_repeat_from(model, model.file_with_own_lines(~seed))
+}
+
+test "a saved layout with own lines is what the report promised too" (seed: u64) with scenarios {
+  set_time_limit(120s)
+  with_tool(() => { _ = expect_to_repeat_with_own_lines(seed) })
+}
+
+test "the model's layouts with own lines often lift, and often lay borrowed pieces" with scenarios {
+  set_time_limit(120s)
+  with_tool(() => {
+    var lifting = 0, borrowing = 0
+    for seed in 0..60 {
+      lifting += Int(expect_to_repeat_with_own_lines(u64(seed)) > 0)
+      borrowing += Int(read_file("track") is some(track) and track.contains("# borrowed"))
+    }
+
+    expect lifting >= 10 and borrowing >= 10
   })
 }

@@ -282,6 +282,27 @@ pub fn Model.on_the_floor(self) -> List<Laid> {
   pieces
 }
 
+// The model's file counts its spares by hand. This says the same with `own` lines for most molds,
+// which are scattered below the `piece` lines. Some of their spares may stay, as borrowed ones.
+pub fn Model.file_with_own_lines(self, seed: u64) -> Text {
+  var rng = random.new(seed), lines = @file.lines().map(line => copy line)
+  for index, mold in @molds {
+    if rng.chance(0.25) { continue }
+    boxed = [0, rng.between(0, @spares[index]), @spares[index]][rng.below(3)]
+    for _ in 0..boxed {
+      _ = lines.remove(lines.find("spare {mold.name}") else panic("each spare has a line"))
+    }
+
+    owned = boxed + @on_the_floor().count(piece => piece.move.mold == index)
+    first = rng.between(0, owned)
+    for count in [first, owned - first] {
+      lines.insert(rng.between(@molds.size, lines.size), "own {count}*{mold.name}")
+    }
+  }
+
+  lines.map(line => "{line}\n").join("")
+}
+
 pub fn Model.spares_text(self) -> Text {
   var words = List<Text>()
   for index, count in @spares {
