@@ -150,6 +150,11 @@ Proved:
   distances and ties are decided exactly.
 - Two different pairs of integers never stand for the same coordinate. A step keeps its exact length
   in all eight directions, and backing out of a piece returns to where you came in.
+- Of a kind that you own, the spares are what you own, less what's on the floor, plus its `spare`
+  lines. Other kinds keep their spares, and nothing else changes. Counting them refuses a layout
+  just when it has more of some kind on the floor than you own.
+- The counts that `--save` works out for its `own` and `spare` lines give the same spares again by
+  that rule, with no kind short. They only add to what you own if all of it is then on the floor.
 - No bridge that's listed on its own uses more of any piece than is spare. A suggestion's bridges
   together use no more than the spares and the pieces that it lifts. That holds for all advice
   that's handed to the report or the SVG.
@@ -176,6 +181,8 @@ Only tested, mostly against a model that shares no code with the program (src/mo
 draws small sets of straights, curves and switches, with any connectors:
 - Reading the file and its `lift` lines, turning its pieces to fit, working out where each piece's
   ends are, and the joints and open ends that the report prints.
+- Reading `own` lines and adding them up, and that they give the same report and picture as spares
+  that are counted by hand.
 - That the search misses no bridge that has room, and offers none that runs across track (against
   trying every sequence, up to eight pieces). Longer bridges have only an example.
 - That a switch's third end joins the open end that it's said to.
@@ -184,13 +191,14 @@ draws small sets of straights, curves and switches, with any connectors:
 - That the lifts which are tried are just the runs that the rule allows, and that a suggestion which
   lifts can be laid as it's printed.
 - That a saved layout reads back with the open ends and spares that the report promised, and with
-  the same pieces in all, when it's lifted and saved again and again.
+  the same pieces in all, when it's lifted and saved again and again, with or without `own` lines.
 
 Only tested, in other ways:
 - That the suggestion is the best one (against trying every choice of the bridges that were found,
   after every lift of up to three pieces).
 - That lifting stops within seconds, and that the number which it then gives was fully tried.
 - That a run of pieces with a switch in it, once it's taken up, is put back or bettered.
+- That of several kinds that fall short, the one that's defined first is named.
 - That neither saved file replaces the layout, however that was read, or replaces the other.
 - The order of the gaps, that only a gap of 0 reads as 0 mm, and that an exact offset reads back.
 - That the floor which a piece is taken to cover lies inside the piece, at any size.

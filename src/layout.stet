@@ -31,6 +31,8 @@ pub fn Layout.laid_count(self) -> Size { @pieces.count(piece => not piece.is_lif
 
 // The same, for each kind of piece.
 pub fn Layout.laid_counts(self) -> List<Size> {
+  claim result.size == @kinds.size and every kind, count in result { count == @count_laid(kind) }
+
   var counts = List.filled(@kinds.size, Size(0))
   for piece in @pieces {
     if not piece.is_lifted { counts[piece.kind] += 1 }
