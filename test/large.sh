@@ -32,6 +32,12 @@ expect_text 'closes exactly: 100,008 pieces'
 { echo 'piece T straight 0.001'; side; echo 'lay T'; side; } | check 1
 expect_text '1a to 100009b: 0.001 mm apart'
 
+# So is one straight too many among 100,000.
+{ side; side; yes 'own 1000*A' | head -n 100; } | check 0
+{ side; side; yes 'own 1000*A' | head -n 99; echo 'own 999*A'; } | check 2 2> err
+[ ! -s out ]
+grep -qxF 'toytrack: the layout has 100000 of A on the floor, but you own 99999' err
+
 # Each of 5,000 rows of track has a hole that's wider than the space between the rows.
 awk 'BEGIN {
   print "piece U curve 25 left 180 flips"
@@ -44,6 +50,14 @@ awk 'BEGIN {
 { yes 'lay A;skip D' | head -n 1001 | tr ';' '\n'; echo 'spare 600*D 201*A1'; } | check 1
 expect_text 'That takes 800 pieces, and leaves 602 open ends.'
 [ "$(wc -c < picture.svg)" -lt 30000000 ]
+
+# More borrowed pieces are laid than one count can hold, and the saved layout still reads back.
+{ yes 'lay A;skip D' | head -n 1201 | tr ';' '\n'; echo 'own 100*D'; echo 'spare 1000*D 105*D'; } \
+  | check 1 -n 1 --save saved
+expect_text 'Still spare after that: 5*D'
+[ "$(tail -n 2 saved)" = "$(printf 'own 1000*D 100*D  # borrowed, and now laid\nspare 5*D')" ]
+"$PROGRAM" saved -n 1 > out || [ $? = 1 ]
+expect_text '2,401 pieces, 2,400 joints, 2 open ends'
 
 # A search that could never finish stops, says so, and keeps what it found.
 printf 'lay 4*E:left 3*D 4*E:left\nspare 20*A 20*A1 20*A2 20*D 20*E 20*E1 4*L\n' | check 1 -n 100
