@@ -3,7 +3,7 @@
 ## Open questions about the spec
 - What should `--save` write when the suggestion lays borrowed pieces, so that more of a kind are on
   the floor than I own? Such a file is refused, but rule 11 says that a saved one reads back. So it
-  adds a line such as `own A  # borrowed, and now laid`, and those pieces count as mine from then on.
+  adds a line such as `own A # borrowed, and now laid`, and those pieces count as mine from then on.
   The other way would be to let a `spare` line cover pieces that are on the floor.
 
 ## Rules that must always hold

@@ -72,10 +72,10 @@ switches that both flip and have clips. A smaller `-n` lets it get further.
 `spare` line goes with its line. Then come the suggestion's `lift` and `from` lines, and a `spare`
 line for anything that's still spare.
 
-Your `own` lines stay, so that `spare` line leaves out the spares that they give. Your own pieces are
-used before borrowed ones. If the suggestion does lay borrowed pieces of a kind that you own, they
-move to a line such as `own A  # borrowed, and now laid`, or the saved file would be refused. Delete
-that line once you've lifted them and given them back.
+Your `own` lines stay, so that `spare` line leaves out the spares that they give. Your own pieces
+are used before borrowed ones. If the suggestion does lay borrowed pieces of a kind that you own,
+they move to a line such as `own A # borrowed, and now laid`, or the saved file would be refused.
+Delete that line once you've lifted them and given them back.
 
 With no suggestion, nothing is saved, and standard error says so. The exit code still describes the
 layout as it was read. Neither `--save` nor `--svg` will overwrite the layout, and they can't share
@@ -105,7 +105,8 @@ a file.
 - `own` saves you counting spares. For each kind that it names, even as `0*D`, they're what you own
   less what's on the floor once the whole file is read. Skipped and lifted pieces aren't on the
   floor. It may stand anywhere below the `piece` lines that it names, and several add up.
-- `spare` adds its pieces on top of that. They're the only spares of a kind that no `own` line names.
+- `spare` adds its pieces on top of that. They're the only spares of a kind that no `own` line
+  names.
 - Having more of a kind on the floor than you own is bad input, whatever the `spare` lines say. If
   you lay a borrowed piece, move it to an `own` line.
 - `ends` gives each end's connector, in that order. A `peg` fits a `socket`, and a `clip` fits a
