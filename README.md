@@ -149,34 +149,36 @@ Proved:
   no ends.
 - The gaps are just those that the three rules above call for, and each is listed once. Facing,
   distances and ties are decided exactly.
-- Two different pairs of integers never stand for the same coordinate. A step keeps its exact length
-  in all eight directions, and backing out of a piece returns to where you came in.
+- A coordinate can be written as a + b√2 in only one way. A straight has its exact length in all
+  eight directions, and backing out of a piece returns to where you came in.
 - Of a kind that you own, the spares are what you own, less what's on the floor, plus its `spare`
-  lines. Other kinds keep their spares, and nothing else changes. Counting them refuses a layout
-  just when it has more of some kind on the floor than you own.
-- The counts that `--save` works out for its `own` and `spare` lines give the same spares again by
-  that rule, with no kind short. They only add to what you own if all of it is then on the floor.
+  lines. Other kinds keep their spares. A layout is refused as short of pieces if, and only if, it
+  has more of some kind on the floor than you own.
+- The counts that `--save` works out for its `own` and `spare` lines give just the spares that the
+  suggestion leaves, with no kind short. Borrowed pieces only move to an `own` line once all of your
+  own of that kind are on the floor. That the saved file reads back that way is only tested.
 - No bridge that's listed on its own uses more of any piece than is spare. A suggestion's bridges
-  together use no more than the spares and the pieces that it lifts. That holds for all advice
-  that's handed to the report or the SVG.
+  together use no more than the spares and the pieces that it lifts.
 - What's still spare afterwards is what you had, plus what the suggestion lifts, less what it uses.
   Of each kind, you have as many pieces as before, on the floor and spare.
 - A bridge has no more pieces than you allowed. Each of its pieces has the shape and the connectors
-  of the spare that it's counted as, and is only face down if it flips. No end is counted for two of
-  a suggestion's bridges. If nothing is lifted, a bridge runs between two open ends.
+  of the spare that it uses, and is only face down if it flips.
+- No two of a suggestion's bridges name the same end. If nothing is lifted, each bridge runs between
+  two open ends.
 - A suggestion lifts no more pieces than you allowed.
-- A piece's list of ways to be laid has every way that it can be, or one that lays the same track.
-  Laid in one of those ways, it's entered and left where the search expects.
+- The program knows every way to lay a piece: along each route, from either end, and face down if it
+  flips. That the search then tries them all is only tested.
 
 The proofs start from the layout as it was read, and stop before anything is put into words or
 drawn. They say nothing about a run that panics, as one would if a coordinate outgrew 64 bits. Those
 about bridges and lifting would also hold for a search that found none.
 
 Checked on every run:
-- Each bridge is followed piece by piece, and has to join both of its ends.
-- The layout is surveyed afresh as each lift would leave it. A lift is only suggested if every end
-  that's then open was open before or is on an added piece, and the result is better than without
-  lifting. It's proved that no lift gets past this check, even when the search gives up.
+- Each bridge is followed piece by piece, and has to fit both of its ends.
+- The joints are worked out afresh for the layout that each lift would leave. A lift is only
+  suggested if every end that's then open was open before or is on an added piece, and the result is
+  better than without lifting. It's proved that no lift gets past this check, even when the search
+  gives up.
 
 Only tested, mostly against a model that shares no code with the program (src/model.tests). It
 draws small sets of straights, curves and switches, with any connectors:
@@ -188,7 +190,8 @@ draws small sets of straights, curves and switches, with any connectors:
   trying every sequence, up to eight pieces). Longer bridges have only an example.
 - That a switch's third end joins the open end that it's said to.
 - That a whole suggestion, as it's printed, can be laid from the spares and joins the ends that it
-  names. Added to the file, it leaves the open ends and gaps that the report promised.
+  names. Added to the file, it leaves the open ends and gaps that the report promised. But where two
+  open ends are stacked, it may name one and join the other (a bug, in REVIEWS.md).
 - That the lifts which are tried are just the runs that the rule allows, and that a suggestion which
   lifts can be laid as it's printed.
 - That a saved layout reads back with the open ends and spares that the report promised, and with
@@ -200,7 +203,8 @@ Only tested, in other ways:
 - That lifting stops within seconds, and that the number which it then gives was fully tried.
 - That a run of pieces with a switch in it, once it's taken up, is put back or bettered.
 - That of several kinds that fall short, the one that's defined first is named.
-- That neither saved file replaces the layout, however that was read, or replaces the other.
+- That neither saved file replaces the other, or the layout, even one that's piped in. A file that's
+  only part of what's piped in isn't protected.
 - The order of the gaps, that only a gap of 0 reads as 0 mm, and that an exact offset reads back.
 - That the floor which a piece is taken to cover lies inside the piece, at any size.
 - The rest of the report's text, the overlaps that it notes, and the drawings.
