@@ -87,6 +87,44 @@ test "no run changes the layout, however it's read and the output is named" with
   })
 }
 
+test "a layout that's piped in with a box of spares isn't replaced" with scenarios {
+  oval = """
+    # My oval, with one straight missing.
+    piece A straight 144
+    piece E curve 202 left flips
+    lay A 4*E:left
+    skip A
+    lay 4*E:left
+
+    """
+  with_tool(() => {
+    write_file("oval", oval)
+    option = each("--svg", "--save")
+    expect run_command("--no-sketch {option} oval", input: oval + "spare A\n")
+      == refusal("{option} would overwrite the layout")
+    expect run_command("oval --no-sketch") == CommandResult {
+      exit_code: 1,
+      stdout: """
+        The layout doesn't close: 9 pieces, 8 joints, 2 open ends.
+
+        Ends that meet:
+          1a=9b  1b=2a  2b=3a  3b=4a  4b=5a  6b=7a  7b=8a  8b=9a
+
+        Open ends:
+          5b: peg of E at (144, 404), facing west
+          6a: socket of E at (0, 404), facing east
+
+        Gaps:
+          5b to 6a: 144 mm apart
+            exactly -144 mm east and 0 mm north
+
+        The spares make no bridge of up to 8 pieces.
+
+        """,
+    }
+  })
+}
+
 test "an earlier picture is replaced, even if it's as long as the layout" with scenarios {
   with_tool(() => {
     layout = read_file("oval") else panic("with_tool writes it")
