@@ -125,6 +125,53 @@ test "a layout that's piped in with a box of spares isn't replaced" with scenari
   })
 }
 
+// Cuts a layout into files, anywhere. Some may be empty.
+fn parts_of(layout: Str, edit rng: random.Rng) -> List<Text> {
+  var parts = List<Text>(), rest = layout
+  for _ in 0..rng.between(0, 3) {
+    size = rng.between(0, rest.size)
+    parts.push(rest[..size])
+    rest = rest[size..]
+  }
+
+  parts.push(rest)
+  parts
+}
+
+test "no file that's piped in is replaced, whatever comes with it" (seed: u64) with scenarios {
+  var rng = random.new(seed)
+  newline = ["\n", "\r\n"][rng.below(2)]
+  parts = parts_of(model_with_holes(seed).file.replace("\n", newline), edit rng)
+  option = ["--svg", "--save"][rng.below(2)]
+  with_tool(() => {
+    for part in parts.filter(part => not part.is_empty()) {
+      write_file("part", part)
+      expect run_command("-n 1 {option} part", input: parts.join(""))
+        == refusal("{option} would overwrite the layout")
+      expect read_file("part") == part
+    }
+  })
+}
+
+test "part of a layout is replaced if it's empty, is broken up, or wasn't piped" with scenarios {
+  with_tool(() => {
+    layout = read_file("oval") else panic("with_tool writes it")
+    (file, earlier) = each(("", ""), ("", wooden + "spare A1 2*A2\n"), ("oval", wooden))
+    write_file("out", earlier)
+    input = if file.is_empty() { layout } else { "" }
+    expect run_command("{file} {each("--svg", "--save")} out", input) == run_command("oval")
+    expect read_file("out") is some(saved) and saved != earlier
+  })
+}
+
+test "a copy of a named layout isn't replaced" with scenarios {
+  with_tool(() => {
+    write_file("spare_copy", read_file("oval") else panic("with_tool writes it"))
+    option = each("--svg", "--save")
+    expect run_command("oval {option} spare_copy") == refusal("{option} would overwrite the layout")
+  })
+}
+
 test "an earlier picture is replaced, even if it's as long as the layout" with scenarios {
   with_tool(() => {
     layout = read_file("oval") else panic("with_tool writes it")

@@ -31,6 +31,26 @@ expect_exit 2 "$PROGRAM" --svg circle < circle
 expect_text err 'would overwrite the layout'
 expect_text circle 'lay 8*E:left'
 
+# Nor is a file that came with others, by any kind of pipe or by standard input.
+echo 'spare E' > box
+cat circle box > both
+mkfifo pipe
+for command in \
+  'cat circle box | "$PROGRAM" "$@"' \
+  'cat circle box | "$PROGRAM" /dev/stdin "$@"' \
+  'cat circle box | "$PROGRAM" /dev/fd/3 "$@" 3<&0' \
+  'timeout 60 cp both pipe & "$PROGRAM" pipe "$@"' \
+  '"$PROGRAM" "$@" < both' \
+  '"$PROGRAM" /dev/stdin "$@" < both'
+do
+  for output in '--svg circle' '--save circle' '--svg new --save box'; do
+    expect_exit 2 sh -c "$command" sh $output
+    expect_text err 'would overwrite the layout'
+    cat circle box | cmp - both
+    [ ! -e new ]
+  done
+done
+
 expect_exit 1 "$PROGRAM" arc --svg ././arc.svg --save fixed
 expect_exit 0 "$PROGRAM" fixed
 expect_exit 3 "$PROGRAM" arc --svg arc.svg --save no/folder
