@@ -30,6 +30,7 @@
 14. A file with no `own` line gets its spares from its `spare` lines alone, and the same answers as
     it did before there were `own` lines.
 15. A layout with more of a kind on the floor than its `own` lines give is refused.
+16. A layout file that I piped in whole is never overwritten, whatever came with it.
 
 ## Other rules
 - The end of a siding is an open end.
@@ -46,7 +47,7 @@
 - A file that lays no pieces, or lifts them all, is refused.
 - A mistake on any line is reported before having too many of a kind on the floor.
 - Neither a picture nor a layout is ever saved over the layout's file, or over one with just the
-  same contents, since a layout that's piped in may have come from there.
+  same contents. `/dev/stdin` and `/dev/fd/0` count as standard input, and not as named files.
 - The lines that `--save` adds end in CR LF if the file's first line does. A count of over 1,000
   is split, so that it reads back.
 - A suggestion uses my own pieces before borrowed ones, so `--save` keeps those on the `spare` line

@@ -81,6 +81,10 @@ With no suggestion, nothing is saved, and standard error says so. The exit code 
 layout as it was read. Neither `--save` nor `--svg` will overwrite the layout, and they can't share
 a file.
 
+If the layout comes from standard input or a pipe, as in `cat oval box | tmp/main --svg oval`, both
+options also refuse any file that isn't empty and whose whole contents appear, unbroken, in what was
+read. A file that's altered on its way in, as by `sed`, isn't recognized, and can be overwritten.
+
 ## The layout file
 
     piece A straight 144                        # lengths are in mm, with up to 3 decimals
@@ -203,8 +207,7 @@ Only tested, in other ways:
 - That lifting stops within seconds, and that the number which it then gives was fully tried.
 - That a run of pieces with a switch in it, once it's taken up, is put back or bettered.
 - That of several kinds that fall short, the one that's defined first is named.
-- That neither saved file replaces the other, or the layout, even one that's piped in. A file that's
-  only part of what's piped in isn't protected.
+- That neither saved file replaces the other, or the layout, or any file that's piped in whole.
 - The order of the gaps, that only a gap of 0 reads as 0 mm, and that an exact offset reads back.
 - That the floor which a piece is taken to cover lies inside the piece, at any size.
 - The rest of the report's text, the overlaps that it notes, and the drawings.

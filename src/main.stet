@@ -50,9 +50,19 @@ table Output | option: Str | noun: Str {
 }
 
 // No file is saved until it's known not to be the layout.
-claim before io.save(path, _) { last holds_layout(path, _, _) returned false }
+claim before io.save(path, _) { last holds_layout(path, _) returned false }
 
 type Failure { outcome: Outcome, message: Text }
+
+// What was read. It counts as piped unless it came from an ordinary file by that file's name.
+data Input { file: cli.File?, bytes: List<u8>, is_piped: Bool }
+
+fn Input.read(file: cli.File?) -> Input {
+  stream = io.reader_or_stdin(file?.path())
+  is_stdin = file?.text() is none | some("/dev/stdin" | "/dev/fd/0")
+  is_piped = is_stdin or stream.size() is none
+  Input { file, bytes: stream.read_all(), is_piped }
+}
 
 fn read_layout(text: Str) -> Layout {
   layout = reader.parse(text) catch e {
@@ -77,15 +87,17 @@ fn print(text: Str) {
   }
 }
 
-// A layout that was piped in has no file to compare, so this goes by the contents too.
-fn holds_layout(path: Path, input: cli.File?, bytes: [u8]) -> Bool {
-  if input is some(file) and io.is_same_file(file.path(), path) { return true }
+// Piped text may have come from any files, so this goes by the contents too.
+fn holds_layout(path: Path, input: Input) -> Bool {
+  if input.file is some(file) and io.is_same_file(file.path(), path) { return true }
   stat = io.stat(path) else return false
-  stat.kind is :file and stat.size == bytes.size and io.read(path) == bytes
+  least_size = if input.is_piped { 1 } else { input.bytes.size }
+  if stat.kind is not :file or not (least_size <= stat.size <= input.bytes.size) { return false }
+  input.bytes.contains(io.read(path))
 }
 
-fn refuse_to_overwrite(output: Output, path: Path, input: cli.File?, bytes: [u8]) {
-  is_layout = holds_layout(path, input, bytes) catch e { fail unsaved(output, e) }
+fn refuse_to_overwrite(output: Output, path: Path, input: Input) {
+  is_layout = holds_layout(path, input) catch e { fail unsaved(output, e) }
   if is_layout { fail bad_input("{output.option} would overwrite the layout") }
 }
 
@@ -101,14 +113,14 @@ fn unsaved(output: Output, reason: io.Error) -> Failure {
 }
 
 fn run(options: Options) -> Outcome {
-  bytes = io.reader_or_stdin(options.file?.path()).read_all() catch e { fail bad_input("{e}") }
-  source = bytes.utf8() else fail bad_input("the layout isn't UTF-8 text")
+  input = Input.read(options.file) catch e { fail bad_input("{e}") }
+  source = input.bytes.utf8() else fail bad_input("the layout isn't UTF-8 text")
   layout = read_layout(source)
 
   picture_path = options.svg?.path()
   layout_path = options.save?.path()
-  if picture_path is some(path) { refuse_to_overwrite(:picture, path, options.file, bytes) }
-  if layout_path is some(path) { refuse_to_overwrite(:new_layout, path, options.file, bytes) }
+  if picture_path is some(path) { refuse_to_overwrite(:picture, path, input) }
+  if layout_path is some(path) { refuse_to_overwrite(:new_layout, path, input) }
   if picture_path is some(first) and layout_path is some(second) {
     is_shared = name_one_file(first, second) catch e { fail unsaved(:new_layout, e) }
     if is_shared { fail bad_input("--svg and --save name the same file") }
