@@ -941,6 +941,109 @@ test "of the kinds that fall short, the one that's defined first is named" with 
   })
 }
 
+test "of two stacked ends, a bridge names the one that it will join" with scenarios {
+  layout = """
+    piece E curve 202 left flips
+    lay 2*E:left
+    skip E:left
+    lay 7*E:left
+    spare E
+    """
+  report = """
+    The layout doesn't close: 9 pieces, 7 joints, 4 open ends.
+
+    Ends that meet:
+      1a=7b  1b=2a  3b=4a  4b=5a  5b=6a  6b=7a  8b=9a
+
+    Open ends:
+      2b: peg of E at (202, 202), facing north
+      3a: socket of E at (142.84, 344.84), facing southeast
+      8a: socket of E at (0, 0), facing west
+      9b: peg of E at (202, 202), facing north
+
+    Gaps:
+      2b to 3a: 154.6 mm apart, 45° out of line
+        exactly 101√2 - 202 mm east and 101√2 mm north
+      2b to 8a: 285.67 mm apart, 90° out of line
+        exactly -202 mm east and -202 mm north
+      3a to 9b: 154.6 mm apart, 45° out of line
+        exactly 202 - 101√2 mm east and -101√2 mm north
+
+    Overlaps:
+      piece 8 lies across piece 1
+      piece 9 lies across piece 2
+
+    Bridges, if you build just one:
+      3a to 9b (1 way)
+        from 3a lay E:right
+
+    Suggestion:
+      from 3a lay E:right  # joins 9b
+      That takes 1 piece, and leaves 2 open ends.
+      Still spare after that: nothing
+
+    Ends still open:
+      2b: peg of E at (202, 202), facing north
+      8a: socket of E at (0, 0), facing west
+
+    Gaps that remain:
+      2b to 8a: 285.67 mm apart, 90° out of line
+        exactly -202 mm east and -202 mm north
+
+    """
+  read_back = """
+    The layout doesn't close: 10 pieces, 9 joints, 2 open ends.
+
+    Ends that meet:
+      1a=7b  1b=2a  3a=10b  3b=4a  4b=5a  5b=6a  6b=7a  8b=9a
+      9b=10a
+
+    Open ends:
+      2b: peg of E at (202, 202), facing north
+      8a: socket of E at (0, 0), facing west
+
+    Gaps:
+      2b to 8a: 285.67 mm apart, 90° out of line
+        exactly -202 mm east and -202 mm north
+
+    Overlaps:
+      piece 8 lies across piece 1
+      piece 9 lies across piece 2
+
+    The spares make no bridge of up to 8 pieces.
+
+    """
+  with_tool(() => {
+    write_file("next.track", "")
+    expect run_command("--no-sketch --save next.track", input: layout)
+      == CommandResult { exit_code: 1, stdout: report }
+    expect run_command("next.track --no-sketch")
+      == CommandResult { exit_code: 1, stdout: read_back }
+  })
+}
+
+// Piece 3 is too short to be noticed on the floor, and L:ac from 1b would stack an end on 3b.
+test "a switch's third end doesn't take the joint of an end that's named" with scenarios {
+  layout = wooden + """
+    piece S straight 143
+    piece T straight 1
+    lay A
+    skip L:ac
+    lay A
+    from 1b
+    skip S
+    lay T
+    skip D
+    lay A
+    spare L D
+    """
+  with_tool(() => {
+    report = run_command("--no-sketch", input: layout).stdout
+    expect section_of(report, "Suggestion")[0..2]
+      == ["from 1b lay L:ab D  # joins 4a and 2a", "That takes 2 pieces, and leaves 4 open ends."]
+  })
+}
+
 // The lines under a heading of the report, without their indent.
 fn section_of(report: Str, title: Str) -> List<Text> {
   body = report.cut_text("\n{title}:\n").1 else return []
