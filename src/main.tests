@@ -4,7 +4,9 @@ import random
 import server/scenarios {
   CommandResult, main_host, read_file, run_command, start_command, write_file,
 }
-import ./model { Model, model_with_holes, model_with_strays, number_in, room_for }
+import ./model {
+  Model, model_with_holes, model_with_stacked_ends, model_with_strays, number_in, room_for,
+}
 import ./reader
 import ./samples { wooden }
 
@@ -1100,7 +1102,9 @@ fn expect_to_lay(edit model: Model, line: Str) -> Int {
   model.go_to(start)
   for word in pieces.words() { expect model.lay_spares(word) }
 
-  tips = joined.replace(" and ", " ").words().map(name => model.end_called(name))
+  names = joined.replace(" and ", " ").words().map(name => copy name)
+  expect model.survey().1.filter(end => end.name == start or names.has(end.name)) == []
+  tips = names.map(name => model.end_called(name))
   expect model.tip.meets(tips[0])
   for tip in tips[1..] {
     expect model.laid[first..].any(piece => piece.branch_meets(tip))
@@ -1297,5 +1301,45 @@ test "the model's layouts with own lines often lift, and often lay borrowed piec
     }
 
     expect lifting >= 10 and borrowing >= 10
+  })
+}
+
+// Adds each bridge that's listed to the file by itself, and then saves the suggestion. Returns how
+// many of those bridges start or finish where open ends are stacked.
+fn expect_named_ends_to_join(seed: u64) -> Int {
+  before = model_with_stacked_ends(seed)
+  report = run_command("--no-sketch -n 3", input: before.file).stdout
+  open = before.survey().1
+  var ends = List<Text>(), stacked = 0
+  for line in section_of(report, "Bridges, if you build just one") {
+    if line.words().list() is [start, "to", finish, ..] {
+      ends = [start, finish]
+      continue
+    }
+
+    others = line.cut_text(", and also joins").1 else ""
+    var after = copy before
+    _ = expect_to_lay(edit after, "{line.cut('#').0}# joins {ends[1]}{others}")
+    expect_survey(run_command("--no-sketch -n 1", input: before.file + line), after)
+    stacked += Int(ends.any(name => open.count(end => end.tip == before.end_called(name)) > 1))
+  }
+
+  var model = copy before
+  write_file("track", before.file)
+  _ = expect_to_lift_and_save(edit model)
+  stacked
+}
+
+test "where ends are stacked, every bridge joins those that it names" (seed: u64) with scenarios {
+  set_time_limit(120s)
+  with_tool(() => { _ = expect_named_ends_to_join(seed) })
+}
+
+test "the model's layouts have plenty of bridges at stacked ends" with scenarios {
+  set_time_limit(120s)
+  with_tool(() => {
+    var stacked = 0
+    for seed in 0..40 { stacked += expect_named_ends_to_join(u64(seed)) }
+    expect stacked >= 40
   })
 }

@@ -366,6 +366,22 @@ pub fn Model.survey(self) -> (List<Text>, List<Named>) {
   (joints, open)
 }
 
+// The open ends that no later one is stacked on, with the same place, direction and connector.
+pub fn Model.joinable_ends(self) -> List<Named> {
+  var ends = List<Named>()
+  for end in @survey().1 {
+    ends.retain(other => {
+      other.tip.fitting != end.tip.fitting
+        or other.tip.place.eighths != end.tip.place.eighths
+        or other.tip.place.mm_to(end.tip.place) >= noise
+    })
+
+    ends.push(end)
+  }
+
+  ends
+}
+
 // The number of the piece that has an end such as "12b".
 pub fn number_in(name: Str) -> Int {
   name[..name.size - 1].to_int() else panic("{name} is no end")
@@ -442,5 +458,18 @@ pub fn model_with_strays(seed: u64) -> Model {
     }
   }
 
+  model
+}
+
+// A walk with holes that's followed again from its first piece, so open ends are often stacked.
+pub fn model_with_stacked_ends(seed: u64) -> Model {
+  var model = model_with_holes(seed), rng = random.new(~seed)
+  steps = model.file.lines().filter_map(line => match line.words().list() {
+    [command, word] if command is "lay" | "skip" => (command == "lay", copy word)
+    else => none
+  })
+
+  model.go_to("1{letters[model.laid[0].move.exit]}")
+  for (was_laid, word) in steps[1..] { _ = model.follow(word, was_laid and rng.chance(0.6)) }
   model
 }

@@ -1,5 +1,5 @@
 import random
-import ./model { Laid, Model, Named, Room, Tip, room_for }
+import ./model { Laid, Model, Named, Room, Tip, model_with_stacked_ends, room_for }
 import ./reader
 import ./samples { wooden_layout }
 import ./survey { Survey }
@@ -131,9 +131,8 @@ type Trial {
   laid: List<Laid> = [],
 }
 
-// Where open ends are stacked, a branch joins the latest.
 fn Trial.joined_by_branches(self, finish: Named) -> List<Text> {
-  met = @laid.filter_map(piece => @open.find_last_where(end => piece.branch_meets(end.tip)))
+  met = @laid.filter_map(piece => @open.find_where(end => piece.branch_meets(end.tip)))
   names = Set.of(met).keys().sorted().map(at => copy @open[at].name)
   names.filter(name => name != @start.name and name != finish.name)
 }
@@ -171,13 +170,13 @@ fn Trial.go_on(edit self, tip: Tip, pieces_left: Int, edit rooms: Map<Text, Room
   }
 }
 
-// Every handful of up to 8 spares that closes a gap, whether or not there's room for it.
-fn rooms_in(model: Model) -> Map<Text, Room> {
+// Every handful of spares that closes a gap, whether or not there's room for it.
+fn rooms_in(model: Model, max_pieces: Size) -> Map<Text, Room> {
   var rooms = Map<Text, Room>()
-  open = model.survey().1
+  open = model.joinable_ends()
   for index, start in open {
     var trial = Trial { model, open, start, finishes: open[index + 1..], spares: model.spares }
-    trial.go_on(start.tip, 8, edit rooms)
+    trial.go_on(start.tip, max_pieces, edit rooms)
   }
 
   rooms
@@ -195,18 +194,18 @@ fn model_with_hole(seed: u64, pieces: Int) -> Model {
 }
 
 // Returns the bridges that the search had to find.
-fn expect_model_bridges(model: Model) -> List<Text> {
+fn expect_model_bridges(model: Model, max_pieces: Size = 8) -> List<Text> {
   layout = reader.parse(model.file)
-  search = search_in(layout, 8)
+  search = search_in(layout, max_pieces)
   found = search.bridges.map(bridge => {
     describe(layout, bridge.start, bridge.ways, bridge.finish)
       + bridge.also_joins.map(end => "+{end.name()}").join("")
   })
 
-  rooms = rooms_in(model)
+  rooms = rooms_in(model, max_pieces)
   clear = rooms.filter_map((handful, room) => if room is :clear { copy handful } else { none })
 
-  expect search.complete_up_to == 8 and Set.of(found).size == found.size
+  expect search.complete_up_to == max_pieces and Set.of(found).size == found.size
   expect clear.filter(handful => not found.has(handful)) == []
   expect found.filter(handful => rooms.get(handful) is none | some(:blocked)) == []
   clear
@@ -214,6 +213,10 @@ fn expect_model_bridges(model: Model) -> List<Text> {
 
 test "bridges of up to 8 pieces agree with a plain model" (seed: u64) {
   _ = expect_model_bridges(model_with_hole(seed, each(1..=8)))
+}
+
+test "where ends are stacked, the bridges are just those of the last one" (seed: u64) {
+  _ = expect_model_bridges(model_with_stacked_ends(seed), 3)
 }
 
 // Generated seeds would pass even if the drawn layouts had no long bridges, so these are counted.
