@@ -31,6 +31,7 @@
     it did before there were `own` lines.
 15. A layout with more of a kind on the floor than its `own` lines give is refused.
 16. A layout file that I piped in whole is never overwritten, whatever came with it.
+17. Every bridge or suggestion, added to my file, joins the ends that it names.
 
 ## Other rules
 - The end of a siding is an open end.
@@ -58,7 +59,7 @@
 - Bridges between the same ends count as one way if they use the same pieces in any order,
   unless a switch joins some other end in only one of them.
 - A spare switch may be part of a bridge. The report says if its third end joins an open end too,
-  and otherwise lists it as open.
+  and otherwise lists it as open. That end is never stacked on an open end, however short its piece.
 - The suggestion is ranked as README.md says for lifting, even without `--lift`. It chooses among
   the ways that were found, in the one order that was found for each.
 - A bare end counts as joined again if the third end of a suggested switch joins it.

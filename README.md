@@ -142,7 +142,9 @@ meant to join, such as two sidings, and it may not pair the two ends of a real h
 - if they don't face each other, as when a loop overshoots, and each has some other end nearer;
 - if they point the same way, as when a half circle is missing, and each faces some other end.
 
-Bridges are searched for between all of the open ends, whichever are paired.
+Bridges are searched for between all of the open ends, whichever are paired. But if open ends are
+stacked, with the same place, direction and connector, only the one laid last can be joined, so
+bridges and suggestions name only that one.
 
 ## What's proved, and what's tested
 
@@ -194,8 +196,8 @@ draws small sets of straights, curves and switches, with any connectors:
   trying every sequence, up to eight pieces). Longer bridges have only an example.
 - That a switch's third end joins the open end that it's said to.
 - That a whole suggestion, as it's printed, can be laid from the spares and joins the ends that it
-  names. Added to the file, it leaves the open ends and gaps that the report promised. But where two
-  open ends are stacked, it may name one and join the other (a bug, in REVIEWS.md).
+  names. Added to the file, it leaves the open ends and gaps that the report promised.
+- That each bridge that's listed joins the ends that it names, even where open ends are stacked.
 - That the lifts which are tried are just the runs that the rule allows, and that a suggestion which
   lifts can be laid as it's printed.
 - That a saved layout reads back with the open ends and spares that the report promised, and with

@@ -1042,7 +1042,7 @@ test "a switch's third end doesn't take the joint of an end that's named" with s
   with_tool(() => {
     report = run_command("--no-sketch", input: layout).stdout
     expect section_of(report, "Suggestion")[0..2]
-      == ["from 1b lay L:ab D  # joins 4a and 2a", "That takes 2 pieces, and leaves 4 open ends."]
+      == ["from 1b lay L:ab D  # joins 4a and 2a", "That takes 2 pieces, and leaves 5 open ends."]
   })
 }
 

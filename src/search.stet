@@ -57,10 +57,13 @@ pub fn find_bridges(
   claim every bridge in result.bridges { 1 <= bridge.ways.size <= max_pieces }
 
   var bridges = List<Bridge>()
-  if open.size < 2 { return Found { bridges, complete_up_to: max_pieces } }
-
-  roots = List.filled_by(open.size, root => Stub { tip: open[root].end, root })
+  var roots = List.filled_by(open.size, root => Stub { tip: open[root].end, root })
   open_at = Map.of(roots, stub => (stub.tip, stub.root))
+
+  // Of stacked open ends, only the one that was laid last can be joined.
+  roots.retain(stub => open_at.get(stub.tip) == stub.root)
+  if roots.size < 2 { return Found { bridges, complete_up_to: max_pieces } }
+
   choices = spare_ways(layout)
   var search = Search { layout, floor, open, open_at, choices, stubs: [roots], effort, prices }
   longest = min(max_pieces, layout.kinds.sum(kind => kind.spare))
@@ -115,7 +118,7 @@ fn Search.bridges_of(edit self, length: Size, longest: Int) -> List<Bridge> {
       spend(edit @effort, @prices.bridge)
       back_ways = @ways_of(back, back_length).reversed().map(way => way.reversed())
       ways = @ways_of(front, front_length) + back_ways
-      others = @joined_by_branches(front.root, ways, back.root)
+      others = @joined_by_branches(front.root, ways, back.root) else continue
       also_joins = others.map(other => @open[other])
       handful = (front.root, back.root, others, ways.map(way => way.kind).sorted())
       if seen.has(handful) or not are_spare(ways, @layout.kinds) { continue }
@@ -132,15 +135,17 @@ fn Search.bridges_of(edit self, length: Size, longest: Int) -> List<Bridge> {
   bridges
 }
 
-// The other open ends that are joined by the third ends of a bridge's switches, in order.
-fn Search.joined_by_branches(self, start: Size, ways: [Way], finish: Size) -> List<Size> {
+// The other open ends that are joined by the third ends of a bridge's switches, in order. It's
+// none if a third end is stacked on an open end, whose joint it would take. The floor doesn't rule
+// that out where a piece is very short.
+fn Search.joined_by_branches(self, start: Size, ways: [Way], finish: Size) -> List<Size>? {
   var joined = List<Size>(), tip = @open[start].end
   for way in ways {
-    if way.branch_at(tip, @layout.kinds) is some(branch)
-        and @open_at.get(branch.mate()) is some(other)
-        and other != start
-        and other != finish {
-      joined.push_unique(other)
+    if way.branch_at(tip, @layout.kinds) is some(branch) {
+      if @open_at.has(branch) { return none }
+      if @open_at.get(branch.mate()) is some(other) and other != start and other != finish {
+        joined.push_unique(other)
+      }
     }
 
     tip = way.exit_from(tip)
