@@ -59,3 +59,59 @@ lift 9 strays
 expect_text 'Suggestion (the best of those there was time to try)'
 expect_text 'That lifts 1 piece, lays 0 pieces, and leaves 120 open ends.'
 expect_text 'the search stopped at lifting'
+
+# Expects the file `expected` to be the whole report on standard input's layout.
+expect_report() {
+  lift "$@" --no-sketch
+  diff expected out
+}
+
+# Only lifting's search gets as far as 11 pieces, but no piece has to come up for that.
+cat > expected <<'END'
+The layout doesn't close: 14 pieces, 12 joints, 4 open ends.
+
+Ends that meet:
+  1b=2a  2b=3a  3b=4a  4b=5a  5b=6a  6b=7a  7b=8a  8b=9a
+  9b=10a  11b=12a  12b=13a  13b=14a
+
+Open ends:
+  1a: socket of D at (0, 0), facing west
+  10b: peg of D at (-864, 404), facing west
+  11a: socket of E at (-2376, 404), facing east
+  14b: peg of E at (-2376, 0), facing east
+
+Gaps:
+  1a to 14b: 2376 mm apart
+    exactly -2376 mm east and 0 mm north
+  10b to 11a: 1512 mm apart
+    exactly -1512 mm east and 0 mm north
+  10b to 14b: 1565.04 mm apart, a peg doesn't fit a peg
+    exactly -1512 mm east and -404 mm north
+
+There were too many ways to try, so the search stopped at bridges of 10 pieces.
+
+Bridges, if you build just one:
+  10b to 11a (26 ways, 3 shown)
+    from 10b lay 7*D
+    from 10b lay 3*A 5*D
+    from 10b lay A A3 6*D
+
+Suggestion:
+  from 1a lay 11*D  # joins 14b
+  from 10b lay 7*D  # joins 11a
+  That takes 18 pieces, and closes the layout exactly.
+  Still spare after that: 8*A 4*A1 12*A2 8*A3 2*E 8*E1
+END
+expect_report 1 -n 11 <<'END'
+piece A straight 144
+piece A1 straight 108
+piece A2 straight 54
+piece A3 straight 72
+piece D straight 216
+piece E curve 202 left flips
+piece E1 curve 110 left flips
+lay D 4*E:left 5*D
+skip 7*D
+lay 4*E:left
+own 24*D 8*A 4*A1 12*A2 8*A3 10*E 8*E1
+END
