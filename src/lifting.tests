@@ -3,7 +3,8 @@ import ./allotment { Allotment }
 import ./bridge { Bridge }
 import ./floor { Footprint }
 import ./joints { End }
-import ./model { Model, model_with_strays }
+import ./model { Model, model_with_holes, model_with_stacked_ends, model_with_strays }
+import ./pieces { Piece }
 import ./reader
 import ./report { plan_lines }
 import ./samples { wooden_layout }
@@ -180,4 +181,93 @@ test "the model's layouts have plenty of lifts of each size" {
   }
 
   for size in 0..=3 { expect sizes.count(each => each == size) >= 5 }
+}
+
+fn lie_alike(layout: Layout, one: Piece, other: Piece) -> Bool {
+  one.kind == other.kind and Set.of(one.ends(layout.kinds)) == Set.of(other.ends(layout.kinds))
+}
+
+// The numbers of the lifted pieces that the bridges begin or finish by putting back.
+fn put_back_by(layout: Layout, numbers: [Int], bridges: [Bridge]) -> List<Int> {
+  joints = Survey.of(layout.ends()).joints.map(joint => (joint.first.piece, joint.second.piece))
+  var put_back = List<Int>()
+  for bridge in bridges {
+    var pieces = bridge.pieces()
+    for end in [bridge.finish, bridge.start] {
+      var bare = Int(end.piece)
+      while pieces.last() is some(piece) {
+        number = numbers.first_where(each => {
+          joints.any(joint => joint.0 == min(bare, each - 1) and joint.1 == max(bare, each - 1))
+            and lie_alike(layout, layout.pieces[each - 1], piece)
+        }) else break
+
+        put_back.push(number)
+        bare = number - 1
+        _ = pieces.pop()
+      }
+
+      pieces.reverse()
+    }
+  }
+
+  put_back
+}
+
+// The search without lifting gives up early here, so lifting finds bridges that need no lift.
+// Returns whether the plan is one of those.
+fn expect_no_needless_lift(seed: u64, effort: Size) -> Bool {
+  model = match seed % 3 {
+    0 => model_with_holes(seed)
+    1 => model_with_strays(seed)
+    else => model_with_stacked_ends(seed)
+  }
+
+  layout = reader.parse(model.file)
+  survey = Survey.of(layout.ends())
+  unlifted = Advice.of(layout, Floor.of(layout), survey.open, Int(seed % 2), 1).plan
+  Lifted { plan, complete_up_to } = find_lift(layout, survey, unlifted, 2, 4, effort)
+  numbers = plan.lifted.map(position => position + 1)
+  expect put_back_by(layout, numbers, plan.bridges) == []
+  expect numbers.is_empty() or model.liftable_sets(2).has(numbers)
+
+  // Its bridges are in the usual order, between ends that can be joined once it has lifted.
+  var edited = copy model
+  for number in numbers { edited.lift(number) }
+  joinable = edited.joinable_ends().map(end => copy end.name)
+  places = plan.bridges.map(bridge => {
+    bridge.ends().map(end => joinable.find(end.name()) else panic("{end.name()} can't be joined"))
+  })
+
+  expect places.is_sorted() and places.all(ends => ends[0] < ends[1])
+
+  // It joins as much as any lift that was tried could, with or without putting pieces back.
+  open = survey.open.map(end => end.name())
+  rank =
+    rank_of(open, reader.parse(edited.file), numbers, plan.bridges) else panic("it has a break")
+  for other in model.liftable_sets(complete_up_to) {
+    rest = lifted_by_hand(model, other)
+    left_open = Survey.of(rest.ends()).open
+    bare = left_open.filter(end => not open.has(end.name()))
+    candidates = find_bridges(rest, Floor.of(rest), left_open, 4).bridges
+    rival =
+      rank_of(open, rest, other, choose(rest, candidates, must_join: bare).bridges) else continue
+    expect (rank.0, rank.1) <= (rival.0, rival.1)
+  }
+
+  numbers.is_empty() and plan != unlifted
+}
+
+test "no piece is lifted only to go back, wherever a search gives up" (seed: u64, effort: u16) {
+  set_time_limit(120s)
+  _ = expect_no_needless_lift(seed, each(Size(effort), usual_effort))
+}
+
+test "the model's layouts have plenty of pieces that stay down" {
+  set_time_limit(120s)
+  var count = 0
+  for seed in 0..60 {
+    count += Int(expect_no_needless_lift(u64(seed), usual_effort))
+  }
+
+  expect count >= 10
 }
