@@ -32,6 +32,7 @@
 15. A layout with more of a kind on the floor than its `own` lines give is refused.
 16. A layout file that I piped in whole is never overwritten, whatever came with it.
 17. Every bridge or suggestion, added to my file, joins the ends that it names.
+18. No piece is lifted only to go straight back on its bare end, even if a search gave up.
 
 ## Other rules
 - The end of a siding is an open end.
@@ -67,5 +68,6 @@
   suggestion has a limit too, and the report says when it was reached.
 - Lifting tries every way to lift one piece, then two, and so on, within one limit on all of its
   work. If it gives up, it keeps the best that it found, and the number that it finished may be 0.
+  What it found is then "the best of those there was time to try", even if every piece stays down.
 - The SVG has panels for at most 40 single bridges, and says so if there are more.
 - The terminal sketch leaves out an end's label if there's no room for it.

@@ -54,6 +54,9 @@ still describes the track as it lies. The third example gives:
   told that lifting doesn't help, though `lift 9` would close the circle.
 - Every bare end has to be joined again, by a bridge or by meeting another end directly.
 - Lifted pieces are spare for any of the suggestion's bridges, and their floor is free.
+- No bridge begins or finishes by laying a lifted piece's kind back on its bare end, just where that
+  piece lay. The piece stays down, and the bridge is shorter. So lifting may find a suggestion that
+  lifts nothing, if the search for bridges gave up before it.
 - The suggestion joins the most open ends, a bare end standing for the one that its run started at.
   Then it leaves the fewest new ones, lifts the fewest pieces, lays the fewest, and lifts the lowest
   numbers.
@@ -169,8 +172,8 @@ Proved:
   Of each kind, you have as many pieces as before, on the floor and spare.
 - A bridge has no more pieces than you allowed. Each of its pieces has the shape and the connectors
   of the spare that it uses, and is only face down if it flips.
-- No two of a suggestion's bridges name the same end. If nothing is lifted, each bridge runs between
-  two open ends.
+- No two of a suggestion's bridges name the same end. Each bridge runs between two ends that are
+  open once the suggestion's pieces are lifted.
 - A suggestion lifts no more pieces than you allowed.
 - The program knows every way to lay a piece: along each route, from either end, and face down if it
   flips. That the search then tries them all is only tested.
@@ -182,9 +185,9 @@ about bridges and lifting would also hold for a search that found none.
 Checked on every run:
 - Each bridge is followed piece by piece, and has to fit both of its ends.
 - The joints are worked out afresh for the layout that each lift would leave. A lift is only
-  suggested if every end that's then open was open before or is on an added piece, and the result is
-  better than without lifting. It's proved that no lift gets past this check, even when the search
-  gives up.
+  suggested if every end that's then open was open before or is on an added piece, none of them is
+  named by a bridge, and the result is better than without lifting. It's proved that no lift gets
+  past this check, even when the search gives up.
 
 Only tested, mostly against a model that shares no code with the program (src/model.tests). It
 draws small sets of straights, curves and switches, with any connectors:
@@ -200,6 +203,8 @@ draws small sets of straights, curves and switches, with any connectors:
 - That each bridge that's listed joins the ends that it names, even where open ends are stacked.
 - That the lifts which are tried are just the runs that the rule allows, and that a suggestion which
   lifts can be laid as it's printed.
+- That no piece is lifted only to go straight back, wherever a search gives up, and that the
+  suggestion joins as much without it.
 - That a saved layout reads back with the open ends and spares that the report promised, and with
   the same pieces in all, when it's lifted and saved again and again, with or without `own` lines.
 

@@ -84,7 +84,7 @@ pub fn Advice.with_lifting(take self, layout: Layout, survey: Survey, max_lifted
 
   lifted = find_lift(layout, survey, @plan, max_lifted, @max_pieces)
   is_complete = lifted.complete_up_to == max_lifted
-  is_best = @plan.is_best and (is_complete or lifted.plan.lifted.is_empty())
+  is_best = @plan.is_best and (is_complete or lifted.plan == @plan)
   Advice {
     ..self,
     plan: Plan { ..lifted.plan, is_best },

@@ -37,6 +37,14 @@ pub fn Bridge.pieces(self) -> List<Piece> {
   pieces
 }
 
+// The same track, laid from its other end.
+pub fn Bridge.reversed(self) -> Bridge {
+  claim every kinds: List<Kind> { result.is_cut_from(self, kinds) }
+
+  ways = @ways.reversed().map(way => way.reversed())
+  Bridge { ..self, start: @finish, ways, finish: @start }
+}
+
 pub fn Bridge.count_of(self, kind: Int) -> Size { @ways.count(way => way.kind == kind) }
 
 // All of the open ends that the bridge joins.
@@ -67,6 +75,14 @@ pub spec fn Bridge.is_real(self, kinds: [Kind], open: [PieceEnd]) -> Bool {
   (every way in @ways { way.is_real(kinds) }) and any later in 0..open.size {
     open[later] == @finish and any earlier in 0..later { open[earlier] == @start }
   }
+}
+
+// The bridge is no longer than the whole one, and its pieces are real if all of that one's are.
+pub spec fn Bridge.is_cut_from(self, whole: Bridge, kinds: [Kind]) -> Bool {
+  @ways.size <= whole.ways.size
+    and if every way in whole.ways { way.is_real(kinds) } {
+      every way in @ways { way.is_real(kinds) }
+    }
 }
 
 // No end is counted for two bridges, whether they start there, finish there or join it on the way.

@@ -1,8 +1,9 @@
 // Looks for a better plan that first lifts some track. It tries every lift of one piece, then of
 // two, and so on, and bridges what each leaves open just as it would any other layout.
-import ./bridge { no_end_is_shared }
+import ./bridge { Bridge, no_end_is_shared }
 import ./floor { Floor }
 import ./layout { Layout, PieceEnd }
+import ./pieces { Kind }
 import ./plan { Plan, choose }
 import ./runs { Lift, Runs }
 import ./search { Prices, find_bridges }
@@ -35,14 +36,24 @@ Score is Ordered
 // The best plan with one lift. It may leave a break, if there's no plan that doesn't.
 data Attempt { plan: Plan, is_complete: Bool, spent: Int }
 
-// The plan lifts some pieces, and can be built within the owner's limits.
+// The plan can be built within the owner's limits.
 spec fn is_allowed(layout: Layout, plan: Plan, max_lifted: Int, max_pieces: Int) -> Bool {
-  1 <= plan.lifted.size <= max_lifted
+  plan.lifted.size <= max_lifted
     and plan.keeps_to_spares(layout)
     and no_end_is_shared(plan.bridges)
-    and every bridge in plan.bridges {
-      bridge.ways.size <= max_pieces and every way in bridge.ways { way.is_real(layout.kinds) }
-    }
+    and are_buildable(layout, plan.bridges, max_pieces)
+}
+
+// Each bridge runs between two of these ends.
+spec fn run_between(bridges: [Bridge], open: [PieceEnd]) -> Bool {
+  every bridge in bridges { open.has(bridge.start) and open.has(bridge.finish) }
+}
+
+// No bridge is too long, and each of its pieces is what it's counted as.
+spec fn are_buildable(layout: Layout, bridges: [Bridge], max_pieces: Int) -> Bool {
+  every bridge in bridges {
+    bridge.ways.size <= max_pieces and every way in bridge.ways { way.is_real(layout.kinds) }
+  }
 }
 
 // Each end that's open afterwards was open before, or is on a piece that has been added.
@@ -68,6 +79,19 @@ pub fn find_lift(
 ) -> Lifted {
   claim result.plan == unlifted or is_allowed(layout, result.plan, max_lifted, max_pieces)
 
+  // Even where pieces stay down, each bridge runs between ends that are open after the lift.
+  claim if layout.after_lifting(result.plan.lifted) returns staying
+      and open_in(staying) returns ends {
+    result.plan == unlifted or run_between(result.plan.bridges, ends)
+  }
+
+  // No end that a bridge names is left open.
+  claim if result.plan.open_ends(layout) returns after {
+    result.plan == unlifted or every bridge in result.plan.bridges {
+      every end in [bridge.start, bridge.finish] + bridge.also_joins { not after.has(end) }
+    }
+  }
+
   // However early it gives up, lifting leaves no new break, and is only suggested if it's better.
   claim if unlifted.lifted.is_empty()
       and result.plan.open_ends(layout) returns after
@@ -86,10 +110,6 @@ pub fn find_lift(
   var tried = Deque<Lift>()
   tried.push_back(Lift {})
   while tried.pop_front() is some(smaller) {
-    // Each new best beats the last, and so it beats the plan that lifts nothing.
-    invariant best_score <= unlifted_score
-
-    // A better score can't come from the pieces lifted, so it comes from the ends left open.
     invariant if unlifted.lifted.is_empty() and best.open_ends(layout) returns ends {
       best == unlifted or is_better(survey.open, ends, otherwise_open)
     }
@@ -99,7 +119,6 @@ pub fn find_lift(
     if best.lifted.size <= done and best_score.is_unbeatable(layout, open.size) { break }
 
     for lift in runs.grow(smaller) {
-      invariant best_score <= unlifted_score
       invariant if unlifted.lifted.is_empty() and best.open_ends(layout) returns ends {
         best == unlifted or is_better(survey.open, ends, otherwise_open)
       }
@@ -107,13 +126,16 @@ pub fn find_lift(
       if left <= 0 { return Lifted { plan: best, complete_up_to: done } }
       attempt = try_lift(layout, open, lift.pieces.sorted(), max_pieces, left)
       left -= attempt.spent
+      plan = without_putting_back(layout, runs, attempt.plan)
 
       // A plan is judged by surveying afresh, and not by what its bridges are meant to join.
-      after = attempt.plan.open_ends(layout)
+      after = plan.open_ends(layout)
       has_break = after.any(end => end.piece < layout.pieces.size and not open.has(end))
-      score = Score.of(attempt.plan, open, after)
-      if not has_break and score < best_score {
-        best = attempt.plan
+      score = Score.of(plan, open, after)
+      helps =
+        (score.still_open, score.branches) < (unlifted_score.still_open, unlifted_score.branches)
+      if not has_break and helps and score < best_score and joins_what_it_names(plan, after) {
+        best = plan
         best_score = score
       }
 
@@ -125,7 +147,14 @@ pub fn find_lift(
   Lifted { plan: best, complete_up_to: max_lifted }
 }
 
+fn joins_what_it_names(plan: Plan, after: [PieceEnd]) -> Bool {
+  plan.bridges.all(bridge => not after.any(end => bridge.joins(end)))
+}
+
 fn Score.of(plan: Plan, before: Set<PieceEnd>, after: [PieceEnd]) -> Score {
+  claim result.still_open == after.count(end => before.has(end))
+  claim result.still_open + result.branches == after.size
+
   still_open = after.count(end => before.has(end))
   Score {
     still_open,
@@ -143,6 +172,8 @@ fn Score.is_unbeatable(self, layout: Layout, open_count: Size) -> Bool {
   @still_open <= fewest_open and @branches == 0
 }
 
+fn open_in(layout: Layout) -> List<PieceEnd> { Survey.of(layout.ends()).open }
+
 fn try_lift(
   layout: Layout,
   was_open: Set<PieceEnd>,
@@ -152,12 +183,13 @@ fn try_lift(
 ) -> Attempt {
   claim result.plan.lifted == lifted and result.plan.keeps_to_spares(layout)
   claim no_end_is_shared(result.plan.bridges)
-  claim every bridge in result.plan.bridges {
-    bridge.ways.size <= max_pieces and every way in bridge.ways { way.is_real(layout.kinds) }
+  claim are_buildable(layout, result.plan.bridges, max_pieces)
+  claim if layout.after_lifting(lifted) returns staying and open_in(staying) returns ends {
+    run_between(result.plan.bridges, ends)
   }
 
   rest = layout.after_lifting(lifted)
-  open = Survey.of(rest.ends()).open
+  open = open_in(rest)
   floor = Floor.of(rest)
   prices = search_prices(rest, max_pieces)
   found = find_bridges(rest, floor, open, max_pieces, effort, prices)
@@ -172,6 +204,73 @@ fn try_lift(
     is_complete: chosen.is_best and found.complete_up_to == max_pieces,
     spent: spent + price_of_comparing_bridges * chosen.spent,
   }
+}
+
+spec fn are_cut_from(bridges: [Bridge], wholes: [Bridge], kinds: [Kind]) -> Bool {
+  every bridge in bridges {
+    any whole in wholes { bridge.is_cut_from(whole, kinds) }
+  }
+}
+
+// Builds the same track, but a piece stays down if a bridge would begin or finish by putting it
+// back. The search may have found that bridge only with the piece lifted.
+fn without_putting_back(layout: Layout, runs: Runs, take plan: Plan) -> Plan {
+  proved require plan.keeps_to_spares(layout) and no_end_is_shared(plan.bridges)
+  claim result.keeps_to_spares(layout) and no_end_is_shared(result.bridges)
+  claim result.lifted.size <= plan.lifted.size
+  claim if layout.after_lifting(result.lifted) returns staying and open_in(staying) returns ends {
+    result == plan or run_between(result.bridges, ends)
+  }
+
+  claim are_cut_from(result.bridges, plan.bridges, layout.kinds)
+
+  var lifted = copy plan.lifted, shortened = List<Bridge>()
+  for bridge in plan.bridges {
+    invariant are_cut_from(shortened, plan.bridges, layout.kinds)
+
+    half_done = shorten(layout, runs, bridge, edit lifted)
+    shortened.push(shorten(layout, runs, half_done.reversed(), edit lifted))
+  }
+
+  if lifted.size == plan.lifted.size { return plan }
+  rest = layout.after_lifting(lifted)
+  open = open_in(rest)
+  var bridges = List<Bridge>()
+  for bridge in shortened {
+    invariant run_between(bridges, open) and are_cut_from(bridges, plan.bridges, layout.kinds)
+
+    if as_found_among(open, bridge) is some(named) { bridges.push(named) }
+  }
+
+  Plan { ..choose(rest, bridges), lifted }
+}
+
+// Takes the pieces that only go back off the start of the bridge, and out of those that are lifted.
+fn shorten(layout: Layout, runs: Runs, bridge: Bridge, edit lifted: List<Size>) -> Bridge {
+  claim result.is_cut_from(bridge, layout.kinds) and lifted.size <= (old lifted).size
+
+  var start = bridge.start, dropped = 0
+  for way in bridge.ways {
+    start = runs.put_back(layout, lifted, start, way) else break
+    lifted.retain(position => position != start.piece)
+    dropped += 1
+  }
+
+  Bridge { ..bridge, start, ways: bridge.ways[dropped..] }
+}
+
+// The bridge as the search would give it: from the earlier of its ends, and naming the last of any
+// that are stacked. It's none if an end isn't open, as when the two now meet directly.
+fn as_found_among(open: [PieceEnd], bridge: Bridge) -> Bridge? {
+  claim if result is some(named) { open.has(named.start) and open.has(named.finish) }
+  claim every kinds: List<Kind> {
+    if result is some(named) { named.is_cut_from(bridge, kinds) }
+  }
+
+  start = try open.find_last_where(end => end.end == bridge.start.end)
+  finish = try open.find_last_where(end => end.end == bridge.finish.end)
+  named = Bridge { ..bridge, start: open[start], finish: open[finish] }
+  if start < finish { named } else { named.reversed() }
 }
 
 // Longer bridges and more kinds make the search's steps slower.

@@ -68,6 +68,43 @@ test "a loop with a siding is done once the loop closes" {
   expect lifted.plan.lifted == [0] and lifted.complete_up_to == 20
 }
 
+// The lines of the best plan that lifts the numbered pieces, less those that it would put back.
+fn lines_left_by(lines: Str, numbers: [Int]) -> List<Text> {
+  layout = wooden_layout(lines)
+  survey = Survey.of(layout.ends())
+  lifted = numbers.map(number => Size(number - 1))
+  plan = try_lift(layout, Set.of(survey.open), lifted, 8, usual_effort).plan
+  expect not plan.bridges.is_empty()
+  plan_lines(layout, without_putting_back(layout, Runs.of(layout, survey), plan))
+}
+
+test "pieces stay down at both ends of a bridge, and several in a row" {
+  expect lines_left_by("lay 2*A E:left; skip E:right; lay E:left A; spare E", [2, 3, 4])
+    == ["from 3b lay E:right  # joins 4a"]
+}
+
+test "a piece stays down even if it would go back the other way round" {
+  clips = "piece C straight 50 ends clip clip; piece K curve 90 left flips ends clip clip"
+  expect lines_left_by("{clips}; lay C; skip C; lay {each("C", "K:left", "K:right")} C; spare C", [
+    2,
+  ]) == ["from 1b lay C  # joins 2a"]
+}
+
+test "a piece is still lifted if it goes back turned over" {
+  expect lines_left_by("lay A; skip E:right; lay A; from 1b lay E:left", [3])
+    == ["lift 3  # E", "from 1b lay E:right  # joins 2a"]
+}
+
+test "a bridge that only puts a piece back is no bridge" {
+  expect lines_left_by("lay 2*A 4*E:left A 4*E:left", [1, 11]) == ["lift 1  # A"]
+}
+
+test "a shorter bridge names the last end that's stacked where it now starts" {
+  tiny = "piece S straight 143; piece T straight 1; from 1b; skip S; lay T"
+  expect lines_left_by("lay 2*A; skip E:left; lay A; {tiny}; spare E", [2])
+    == ["from 3a lay E:right  # joins 4b"]
+}
+
 test "a search that runs out of effort has tried all that it says, and loses nothing" (
   effort: u16,
 ) {
@@ -148,13 +185,20 @@ fn lifted_by_hand(model: Model, numbers: [Int]) -> Layout {
 fn expect_best_lift(model: Model, max_lifted: Int) -> Int {
   layout = reader.parse(model.file)
   open = model.survey().1.map(end => copy end.name)
-  var ranks = List<Rank>(), crossover_ranks = List<Rank>()
+  var ranks = List<Rank>(), lucky_ranks = List<Rank>()
   for numbers in model.liftable_sets(max_lifted) + [List<Int>()] {
     rest = lifted_by_hand(model, numbers)
     candidates = find_bridges(rest, Floor.of(rest), Survey.of(rest.ends()).open, 3).bridges
     for choice in choices_among(rest, candidates) {
       rank = rank_of(open, rest, numbers, choice) else continue
-      if has_crossover(rest, choice) { crossover_ranks.push(rank) } else { ranks.push(rank) }
+      if has_crossover(rest, choice) { lucky_ranks.push(rank) } else { ranks.push(rank) }
+
+      // What's left of a bridge once its pieces stay down may be in an order that wasn't tried.
+      put_back = put_back_by(layout, numbers, choice)
+      lifted = numbers.filter(number => not put_back.has(number))
+      if not put_back.is_empty() {
+        lucky_ranks.push((rank.0, rank.1, lifted.size, rank.3 - put_back.size, lifted))
+      }
     }
   }
 
@@ -163,7 +207,7 @@ fn expect_best_lift(model: Model, max_lifted: Int) -> Int {
   expect lifted.complete_up_to == max_lifted
   expect rank_of(open, lifted_by_hand(model, numbers), numbers, lifted.plan.bridges) is some(rank)
     and ranks.min() is some(best)
-    and (rank == best or (rank < best and crossover_ranks.has(rank)))
+    and (rank == best or (rank < best and lucky_ranks.has(rank)))
   numbers.size
 }
 
@@ -265,7 +309,7 @@ test "no piece is lifted only to go back, wherever a search gives up" (seed: u64
 test "the model's layouts have plenty of pieces that stay down" {
   set_time_limit(120s)
   var count = 0
-  for seed in 0..60 {
+  for seed in 0..150 {
     count += Int(expect_no_needless_lift(u64(seed), usual_effort))
   }
 

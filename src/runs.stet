@@ -1,7 +1,7 @@
 // Lists the pieces that may be lifted together. They come up in runs. A run starts at an open end,
 // has no switch, and stops at a piece that stays, whose end it lays bare.
 import ./layout { Layout, PieceEnd }
-import ./pieces { EndIndex }
+import ./pieces { EndIndex, Way }
 import ./survey { Survey }
 
 pub type Runs {
@@ -52,4 +52,20 @@ fn Runs.lift_from(self, end: PieceEnd, lift: Lift, next_open: Size) -> Lift? {
   // Runs from the two ends of one stretch have to leave a piece between them.
   if lift.pieces.has(bare.piece) { return none }
   Lift { pieces: lift.pieces + [end.piece], last_bare: bare, next_open }
+}
+
+// If laying this way at a bare end only puts a lifted piece's kind back where that piece lay, this
+// is that piece's far end.
+pub fn Runs.put_back(self, layout: Layout, lifted: [Size], bare: PieceEnd, way: Way) -> PieceEnd? {
+  for position in lifted {
+    piece = layout.pieces[position]
+    if piece.kind != way.kind { continue }
+    for far in layout.ends_of(piece, position) {
+      if @beyond.get((position, far.index)) == bare and far.end == way.exit_from(bare.end) {
+        return far
+      }
+    }
+  }
+
+  none
 }
