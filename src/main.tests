@@ -463,8 +463,63 @@ test "a loop that overshoots keeps its gap when its ends face others" with scena
       1a to 18a: 576 mm apart, 180° out of line, a socket doesn't fit a socket
         exactly -576 mm east and 0 mm north
 
+    The spares make no bridge of up to 8 pieces.
+
+    """)
+}
+
+test "a loop that overshoots by less than its width isn't said to cross itself" with scenarios {
+  layout = """
+    piece A straight 144
+    piece B straight 104.001
+    piece E curve 202 left flips
+    lay A 4*E:left B 4*E:left
+    """
+  expect_report(layout, """
+    The layout doesn't close: 10 pieces, 9 joints, 2 open ends.
+
+    Ends that meet:
+      1b=2a  2b=3a  3b=4a  4b=5a  5b=6a  6b=7a  7b=8a  8b=9a
+      9b=10a
+
+    Open ends:
+      1a: socket of A at (0, 0), facing west
+      10b: peg of E at (40, 0), facing east
+
+    Gaps:
+      1a to 10b: 40 mm apart
+        exactly 39.999 mm east and 0 mm north
+
+    The spares make no bridge of up to 8 pieces.
+
+    """)
+}
+
+test "a loop that overshoots by just its width is said to cross itself" with scenarios {
+  layout = """
+    piece A straight 144
+    piece B straight 114
+    piece E curve 202 left flips
+    width 30
+    lay A 4*E:left B 4*E:left
+    """
+  expect_report(layout, """
+    The layout doesn't close: 10 pieces, 9 joints, 2 open ends.
+
+    Ends that meet:
+      1b=2a  2b=3a  3b=4a  4b=5a  5b=6a  6b=7a  7b=8a  8b=9a
+      9b=10a
+
+    Open ends:
+      1a: socket of A at (0, 0), facing west
+      10b: peg of E at (30, 0), facing east
+
+    Gaps:
+      1a to 10b: 30 mm apart
+        exactly 30 mm east and 0 mm north
+
     Overlaps:
-      piece 16 lies across piece 1
+      piece 10 lies across piece 1
 
     The spares make no bridge of up to 8 pieces.
 
