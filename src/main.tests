@@ -4,6 +4,7 @@ import random
 import server/scenarios {
   CommandResult, main_host, read_file, run_command, start_command, write_file,
 }
+import ./floor { Footprint }
 import ./model {
   Model, model_with_holes, model_with_stacked_ends, model_with_strays, number_in, room_for,
 }
@@ -1396,5 +1397,65 @@ test "the model's layouts have plenty of bridges at stacked ends" with scenarios
     var stacked = 0
     for seed in 0..40 { stacked += expect_named_ends_to_join(u64(seed)) }
     expect stacked >= 40
+  })
+}
+
+// The overlap notes by the rule's words, from comparing every pair of pieces. Also returns how many
+// pairs overlap and go without a note.
+fn notes_for(model: Model, width: Int) -> (List<Text>, Int) {
+  layout = reader.parse("{model.file}width {width}")
+  footprints = layout.pieces.map(piece => Footprint.of(layout, piece))
+  open = model.survey().1
+  var notes = List<Text>(), excused = 0
+  for upper in 1..=footprints.size {
+    for lower in 1..upper {
+      if not footprints[upper - 1].overlaps(footprints[lower - 1]) { continue }
+      is_strained = open.any(one => open.any(other => {
+        number_in(one.name) == upper
+          and number_in(other.name) == lower
+          and one.tip.nearly_meets(other.tip, F64(width))
+      }))
+
+      if not is_strained {
+        notes.push("piece {upper} lies across piece {lower}")
+        break
+      }
+
+      excused += 1
+    }
+  }
+
+  (notes, excused)
+}
+
+// The model's sizes are multiples of 50 mm, so ends are often just one of these widths apart.
+fn expect_overlap_notes(seed: u64) -> Int {
+  var rng = random.new(seed)
+  var model = Model.draw(edit rng)
+  for _ in 0..6 {
+    model.lay_some(edit rng, rng.between(1, 3))
+    ends = model.ends()
+    model.go_to(ends[rng.below(ends.size)].name)
+    _ = model.skip_some(edit rng, rng.below(2))
+  }
+
+  width = [40, 50, 100, 101, 200][rng.below(5)]
+  (notes, excused) = notes_for(model, width)
+  report = run_command("--no-sketch", input: "{model.file}width {width}").stdout
+  expect section_of(report, "Overlaps") == notes
+  excused
+}
+
+test "a piece is noted against the earliest under it, but for a strained joint" (seed: u64)
+    with scenarios {
+  with_tool(() => { _ = expect_overlap_notes(seed) })
+}
+
+test "the model's layouts have plenty of strained joints that overlap" with scenarios {
+  set_time_limit(120s)
+  with_tool(() => {
+    var excused = 0
+    for seed in 0..100 { excused += expect_overlap_notes(u64(seed)) }
+    expect excused >= 20
   })
 }

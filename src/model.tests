@@ -70,6 +70,11 @@ pub fn Tip.meets(self, other: Tip) -> Bool {
     and @place.mm_to(other.place) < noise
 }
 
+// Whether the tips point opposite ways, and are strictly less than this far apart.
+pub fn Tip.nearly_meets(self, other: Tip, mm: F64) -> Bool {
+  (@place.eighths - other.place.eighths).abs() == 4 and @place.mm_to(other.place) < mm - noise
+}
+
 fn Run.length(self) -> F64 {
   F64(@mm) * if @eighths == 0 { 1.0 } else { radians(@eighths.abs()) }
 }
