@@ -149,6 +149,12 @@ Bridges are searched for between all of the open ends, whichever are paired. But
 stacked, with the same place, direction and connector, only the one laid last can be joined, so
 bridges and suggestions name only that one.
 
+## Overlaps
+
+A piece that lies across earlier ones is noted against the earliest. A strained joint isn't a
+crossing, so two pieces get no note against each other if each has an open end, and those ends point
+opposite ways and are strictly less than the track's width apart. Bridges keep off both all the same.
+
 ## What's proved, and what's tested
 
 Proved:
@@ -217,4 +223,5 @@ Only tested, in other ways:
 - That neither saved file replaces the other, or the layout, or any file that's piped in whole.
 - The order of the gaps, that only a gap of 0 reads as 0 mm, and that an exact offset reads back.
 - That the floor which a piece is taken to cover lies inside the piece, at any size.
-- The rest of the report's text, the overlaps that it notes, and the drawings.
+- The overlaps that are noted (against comparing every pair of pieces).
+- The rest of the report's text, and the drawings.

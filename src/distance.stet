@@ -1,5 +1,5 @@
 // Compares where points are on the floor. Nothing here is rounded, so a tie is a true one.
-import ./geometry { Coordinate, Point, Pose }
+import ./geometry { Coordinate, Length, Point, Pose }
 
 // The number `whole + roots * √2`, for claims. Unlike a coordinate's, its parts have no limit.
 spec data Number { whole: Int, roots: Int }
@@ -79,6 +79,17 @@ pub spec fn Distance.measures(self, from: Point, to: Point) -> Bool {
 
 pub fn Distance.is_shorter_than(self, other: Distance) -> Bool {
   is_above_zero(other.whole - @whole, other.roots - @roots)
+}
+
+// Whether the points are strictly less than the length apart.
+pub fn lie_within(first: Point, second: Point, length: Length) -> Bool {
+  // A coordinate's unit is half of a length's.
+  claim result
+    == Number { whole: 4 * length * length, roots: 0 }.minus(squared_distance(first, second))
+      .is_positive()
+
+  Distance.between(first, second)
+    .is_shorter_than(Distance.between(Point {}, Point {}.moved(0, length)))
 }
 
 pub fn faces(first: Pose, second: Pose) -> Bool {

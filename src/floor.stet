@@ -1,8 +1,9 @@
 // Notices track that lies on other track. Each piece is stood in for by a row of discs that fit
 // just inside it. So pieces that are butted together or side by side never count as overlapping,
 // and nor may two that only graze each other.
-import ./geometry { Shape }
-import ./layout { Layout }
+import ./distance { lie_within }
+import ./geometry { Pose, Shape }
+import ./layout { Layout, PieceEnd, Width }
 import ./outline { Bounds, Spot, length_of, mm }
 import ./pieces { Piece }
 
@@ -113,13 +114,18 @@ fn square_index(squares: F64) -> Int {
 
 // The index of the earliest laid piece that the footprint overlaps.
 pub fn Floor.piece_under(self, footprint: Footprint) -> Size? {
+  @piece_under_where(footprint, _ => true)
+}
+
+fn Floor.piece_under_where(self, footprint: Footprint, counts: fn(Size) -> Bool) -> Size? {
   var earliest: Size? = none
   for disc in footprint.discs {
     (column, row) = @square_of(disc)
     for x in column - 1..=column + 1 {
       for y in row - 1..=row + 1 {
         nearby = @squares.get((x, y)) else continue
-        (index, _) = nearby.first_where(((_, other)) => disc.overlaps(other)) else continue
+        (index, _) =
+          nearby.first_where(((at, other)) => disc.overlaps(other) and counts(at)) else continue
         earliest = min(earliest else index, index)
       }
     }
@@ -128,15 +134,28 @@ pub fn Floor.piece_under(self, footprint: Footprint) -> Size? {
   earliest
 }
 
-// The index of each piece that lies on an earlier one, and the index of that one.
-pub fn Floor.overlaps(self, layout: Layout) -> List<(Size, Size)> {
+// The index of each piece that lies on an earlier one, and the index of that one. Two pieces that
+// have a strained joint between them don't count, since its gap says what's wrong.
+pub fn Floor.overlaps(self, layout: Layout, open: [PieceEnd]) -> List<(Size, Size)> {
+  var open_on = List.filled(layout.pieces.size, List<Pose>())
+  for end in open { open_on[end.piece].push(end.end.pose) }
+
   var overlaps = List<(Size, Size)>()
   for index, piece in layout.pieces {
     if piece.is_lifted { continue }
-    if @piece_under(Footprint.of(layout, piece)) is some(other) and other < index {
-      overlaps.push((index, other))
-    }
+    under = @piece_under_where(Footprint.of(layout, piece), at => {
+      not have_strained_joint(open_on[index], open_on[at], layout.width)
+    })
+
+    if under is some(other) and other < index { overlaps.push((index, other)) }
   }
 
   overlaps
+}
+
+// Whether two pieces, whose open ends are given, have a pair that could be pushed together.
+fn have_strained_joint(mine: [Pose], theirs: [Pose], width: Width) -> Bool {
+  mine.any(one => theirs.any(other => {
+    one.reversed().heading == other.heading and lie_within(one.at, other.at, width)
+  }))
 }

@@ -3,10 +3,11 @@ import random
 import ./geometry { Pose }
 import ./layout { Width }
 import ./samples { wooden_layout }
+import ./survey { Survey }
 
 fn overlaps_in(lines: Str) -> List<(Size, Size)> {
   layout = wooden_layout(lines)
-  Floor.of(layout).overlaps(layout)
+  Floor.of(layout).overlaps(layout, Survey.of(layout.ends()).open)
 }
 
 test "track that's only joined doesn't overlap" {
@@ -23,6 +24,13 @@ test "track that's stacked or crosses overlaps" {
 
   // The last two come down at x = 230, so the first of them also clips the piece that ends at 216.
   expect overlaps_in("lay 2*D 6*E:left D A") == [(8, 0), (9, 1)]
+}
+
+test "a strained joint is no overlap, but its piece still covers the floor" {
+  lines = "lay A 4*E:left A1 4*E:left"
+  layout = wooden_layout(lines)
+  expect overlaps_in(lines).is_empty() and overlaps_in("width 36; {lines}") == [(9, 0)]
+  expect Floor.of(layout).piece_under(Footprint.of(layout, layout.pieces[9])) == 0
 }
 
 test "a lifted piece covers no floor" {

@@ -128,7 +128,7 @@ fn run(options: Options) -> Outcome {
 
   survey = Survey.of(layout.ends())
   floor = Floor.of(layout)
-  print(report.findings(layout, survey) + report.overlaps(floor.overlaps(layout)))
+  print(report.findings(layout, survey) + report.overlaps(floor.overlaps(layout, survey.open)))
 
   var advice = Advice.of(layout, floor, survey.open, options.max_pieces, options.ways)
   if options.lift is some(count) { advice = advice.with_lifting(layout, survey, count) }

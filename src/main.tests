@@ -4,7 +4,7 @@ import random
 import server/scenarios {
   CommandResult, main_host, read_file, run_command, start_command, write_file,
 }
-import ./floor { Footprint }
+import ./floor { Floor, Footprint }
 import ./model {
   Model, model_with_holes, model_with_stacked_ends, model_with_strays, number_in, room_for,
 }
@@ -1190,7 +1190,13 @@ fn expect_suggestion_to_work(before: Model) -> Int {
   expect_survey(pasted, after)
   expect section_of(pasted.stdout, "Open ends") == section_of(report, "Ends still open")
   expect section_of(pasted.stdout, "Gaps") == section_of(report, "Gaps that remain")
-  expect section_of(pasted.stdout, "Overlaps") == section_of(report, "Overlaps")
+
+  // The bridges add no overlap, though one that was there is noted once it's no strained joint.
+  laid = reader.parse(before.file)
+  still_open = laid.ends().filter(end => after.survey().1.any(other => other.name == end.name()))
+  overlaps = Floor.of(laid).overlaps(laid, still_open)
+  expect section_of(pasted.stdout, "Overlaps")
+    == overlaps.map(((upper, lower)) => "piece {upper + 1} lies across piece {lower + 1}")
 
   outcome = if open == 0 {
     "closes the layout exactly"
@@ -1455,7 +1461,7 @@ test "the model's layouts have plenty of strained joints that overlap" with scen
   set_time_limit(120s)
   with_tool(() => {
     var excused = 0
-    for seed in 0..100 { excused += expect_overlap_notes(u64(seed)) }
+    for seed in 0..300 { excused += expect_overlap_notes(u64(seed)) }
     expect excused >= 20
   })
 }

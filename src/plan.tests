@@ -191,7 +191,7 @@ test "a run of pieces with a switch in it is put back" (before: Arm, after: Arm,
   spares = (before + after + extra).map(word => word.text.cut(':').0).join(" ")
   lines = "lay A; skip {run}; lay A; {to_branch}; lay A; spare {switch} {spares}"
   whole = wooden_layout("{lines}; from 1b lay {run}")
-  if not Floor.of(whole).overlaps(whole).is_empty() { return }
+  if not Floor.of(whole).overlaps(whole, []).is_empty() { return }
   expect Survey.of(whole.ends()).open.size == 3
 
   layout = wooden_layout(lines)
