@@ -160,6 +160,18 @@ test "lifting that was cut short doesn't claim more than it tried" {
     """
 }
 
+test "searches that finished nothing give no verdict" {
+  layout = wooden_layout("lay A")
+  lifting = Lifting { max_lifted: 1, complete_up_to: 0 }
+  expect suggestions(layout, Advice { ..advice_for(layout), complete_up_to: 0, lifting }) == """
+
+    There were too many ways to try, so the search stopped at bridges of 0 pieces.
+
+    There were too many ways to try, so the search stopped at lifting 0 pieces.
+
+    """
+}
+
 table Word | text: Str {
   straight | "A"
   left     | "E:left"

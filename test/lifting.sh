@@ -115,3 +115,35 @@ skip 7*D
 lay 4*E:left
 own 24*D 8*A 4*A1 12*A2 8*A3 10*E 8*E1
 END
+
+# No lift is fully tried here, so the report gives no verdict on lifting.
+cat > expected <<'END'
+The layout doesn't close: 16 pieces, 15 joints, 2 open ends.
+
+Ends that meet:
+  1b=2a  2b=3a  3b=4a  4b=5a  5b=6a  6b=7a  7b=8a  8b=9a
+  9b=10a  10b=11a  11b=12a  12b=13a  13b=14a  14b=15a  15b=16a
+
+Open ends:
+  1a: socket of A at (0, 0), facing west
+  16b: peg of E at (4.66, 0), facing east
+
+Gaps:
+  1a to 16b: 4.66 mm apart
+    exactly 576 - 404√2 mm east and 0 mm north
+
+The spares make no bridge of up to 20 pieces.
+
+There were too many ways to try, so the search stopped at lifting 0 pieces.
+END
+expect_report 1 -n 20 <<'END'
+piece A straight 144
+piece A1 straight 108
+piece A2 straight 54
+piece A3 straight 72
+piece D straight 216
+piece E curve 202 left flips
+piece E1 curve 110 left flips
+lay 4*A 4*E:left E:right 2*E:left E:right 4*E:left
+own 24*D 12*A 4*A1 12*A2 8*A3 24*E 8*E1
+END
