@@ -172,6 +172,19 @@ test "searches that finished nothing give no verdict" {
     """
 }
 
+test "each search gives a verdict just if it finished something, wherever it stops" {
+  layout = wooden_layout(each("lay A", "lay 4*E:left D 4*E:left; spare D"))
+  (bridged, lifted) = (each(0..=3), each(0..=3))
+  lifting = Lifting { max_lifted: 3, complete_up_to: lifted }
+  advice = Advice { ..advice_for(layout, 3), complete_up_to: bridged, lifting }
+  text = suggestions(layout, advice)
+  has_failed = advice.plan.is_empty()
+  expect text.contains("make no bridge") == (has_failed and bridged > 0)
+  expect text.contains("doesn't help") == (has_failed and lifted > 0)
+  expect text.count("the search stopped") == Int(bridged < 3) + Int(lifted < 3)
+  expect not text.contains("up to 0") and not text.contains("\n\n\n") and not text.ends_with("\n\n")
+}
+
 table Word | text: Str {
   straight | "A"
   left     | "E:left"
