@@ -66,6 +66,7 @@
 - A bare end counts as joined again if the third end of a suggested switch joins it.
 - The search gives up after 4 million tries, and says what length it finished. Choosing the
   suggestion has a limit too, and the report says when it was reached.
+- A search that finished no length says that it stopped, but not that the spares make no bridge.
 - Lifting tries every way to lift one piece, then two, and so on, within one limit on all of its
   work. If it gives up, it keeps the best that it found, and the number that it finished may be 0.
   What it found is then "the best of those there was time to try", even if every piece stays down.

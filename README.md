@@ -62,7 +62,8 @@ still describes the track as it lies. The third example gives:
   numbers.
 
 The sketch leaves the lifted pieces out, and the picture shows them faintly. If nothing is lifted
-and ends stay open, the report says "Lifting up to N pieces doesn't help."
+and ends stay open, the report says "Lifting up to N pieces doesn't help", unless not even one piece
+was fully tried.
 
 Lifting gives up after a few seconds' work. The report then says how many pieces were fully tried,
 and the suggestion is the best so far. A loop of 40 pieces with a dozen spares usually finishes

@@ -43,7 +43,7 @@ pub fn suggestions(layout: Layout, advice: Advice) -> Text {
       + "{piece_count(advice.complete_up_to)}.\n"
   }
 
-  if advice.alternatives.is_empty() {
+  if advice.complete_up_to > 0 and advice.alternatives.is_empty() {
     text += "\nThe spares make no bridge of up to {piece_count(advice.complete_up_to)}.\n"
   }
 
@@ -61,7 +61,9 @@ fn lifting_text(layout: Layout, plan: Plan, lifting: Lifting) -> Text {
     text += "\nThere were too many ways to try, so the search stopped at lifting {tried}.\n"
   }
 
-  if plan.lifted.is_empty() and not plan.open_ends(layout).is_empty() {
+  if lifting.complete_up_to > 0
+      and plan.lifted.is_empty()
+      and not plan.open_ends(layout).is_empty() {
     text += "\nLifting up to {tried} doesn't help.\n"
   }
 
