@@ -1,10 +1,7 @@
 # Notes
 
 ## Open questions about the spec
-- What should `--save` write when the suggestion lays borrowed pieces, so that more of a kind are on
-  the floor than I own? Such a file is refused, but rule 11 says that a saved one reads back. So it
-  adds a line such as `own A # borrowed, and now laid`, and those pieces count as mine from then on.
-  The other way would be to let a `spare` line cover pieces that are on the floor.
+None.
 
 ## Rules that must always hold
 1. Two ends join only when they're in exactly the same place, point opposite ways, and have
@@ -20,15 +17,16 @@
 8. A strained joint's gap is reported, however small, whether it falls short or overshoots, unless
    each of its ends has some other open end that's at least as near. Its ends are always listed.
 9. Lifting never leaves a new break in my track, and takes up nothing unless the result is better.
-10. If I'm told that lifting up to some number of pieces doesn't help, that number was fully tried.
+10. If I'm told that lifting up to some number of pieces doesn't help, that number was fully tried,
+    with each handful of pieces in one order.
 11. A saved layout reads back with just the open ends and spares that the report promised. No piece
     is gained or lost, however often I repeat this.
 12. A `lift` line moves, turns and renumbers nothing else. It puts a piece back with the spares only
     if an `own` line names its kind.
 13. A file with `own` lines gets the same report as it would if I had counted the spares correctly
     by hand: what I own, less what's on the floor, plus any `spare` lines.
-14. A file with no `own` line gets its spares from its `spare` lines alone, and the same answers as
-    it did before there were `own` lines.
+14. A file with no `own` line gets its spares from its `spare` lines alone, and nothing about
+    owning affects its answers.
 15. A layout with more of a kind on the floor than its `own` lines give is refused.
 16. A layout file that I piped in whole is never overwritten, whatever came with it.
 17. Every bridge or suggestion, added to my file, joins the ends that it names.
@@ -55,8 +53,8 @@
 - A suggestion uses my own pieces before borrowed ones, so `--save` keeps those on the `spare` line
   for as long as it can.
 - If the picture can't be written, the layout isn't saved either.
-- A bridge doesn't overlap laid track, itself, or another bridge in the suggestion, and "no bridge"
-  means none of that kind. Overlap is approximate: pieces that only graze each other may pass.
+- A bridge doesn't overlap itself, or another bridge in the suggestion, any more than laid track,
+  and "no bridge" means none of that kind. Pieces that only graze each other may pass.
 - Bridges between the same ends count as one way if they use the same pieces in any order,
   unless a switch joins some other end in only one of them.
 - A spare switch may be part of a bridge. The report says if its third end joins an open end too,

@@ -59,16 +59,16 @@ still describes the track as it lies. The third example gives:
   lifts nothing, if the search for bridges gave up before it.
 - The suggestion joins the most open ends, a bare end standing for the one that its run started at.
   Then it leaves the fewest new ones, lifts the fewest pieces, lays the fewest, and lifts the lowest
-  numbers.
+  numbers. So lifting may leave more ends open than not lifting, if it joins more of the old ones.
 
 The sketch leaves the lifted pieces out, and the picture shows them faintly. If nothing is lifted
 and ends stay open, the report says "Lifting up to N pieces doesn't help", unless not even one piece
 was fully tried.
 
 Lifting gives up after a few seconds' work. The report then says how many pieces were fully tried,
-and the suggestion is the best so far. A loop of 40 pieces with a dozen spares usually finishes
-`--lift 6` in under a second. Many open ends make it stop sooner, and so do half a dozen spare
-switches that both flip and have clips. A smaller `-n` lets it get further.
+with each handful in one order, and the suggestion is the best so far. A loop of 40 pieces with a
+dozen spares usually finishes `--lift 6` in under a second. Many open ends make it stop sooner, and
+so do half a dozen spare switches that both flip and have clips. A smaller `-n` lets it get further.
 
 ## Saving a suggestion
 
@@ -155,6 +155,11 @@ bridges and suggestions name only that one.
 A piece that lies across earlier ones is noted against the earliest. A strained joint isn't a
 crossing, so two pieces get no note against each other if each has an open end, and those ends point
 opposite ways and are strictly less than the track's width apart. Bridges keep off both all the same.
+
+A bridge never crosses track, so an overpass has to be laid by hand. Until it is, a figure of eight
+is told that the spares make no bridge there.
+
+Overlap is approximate. Pieces that are shorter than the track is wide may overlap unnoticed.
 
 ## What's proved, and what's tested
 
