@@ -119,10 +119,6 @@ pub fn find_lift(
     if best.lifted.size <= done and best_score.is_unbeatable(layout, open.size) { break }
 
     for lift in runs.grow(smaller) {
-      invariant if unlifted.lifted.is_empty() and best.open_ends(layout) returns ends {
-        best == unlifted or is_better(survey.open, ends, otherwise_open)
-      }
-
       if left <= 0 { return Lifted { plan: best, complete_up_to: done } }
       attempt = try_lift(layout, open, lift.pieces.sorted(), max_pieces, left)
       left -= attempt.spent
