@@ -154,7 +154,7 @@ bridges and suggestions name only that one.
 
 A piece that lies across earlier ones is noted against the earliest. A strained joint isn't a
 crossing, so two pieces get no note against each other if each has an open end, and those ends point
-opposite ways and are strictly less than the track's width apart. Bridges keep off both all the same.
+opposite ways and are strictly less than the track's width apart. Bridges still keep off both.
 
 A bridge never crosses track, so an overpass has to be laid by hand. Until it is, a figure of eight
 is told that the spares make no bridge there.
@@ -229,5 +229,5 @@ Only tested, in other ways:
 - That neither saved file replaces the other, or the layout, or any file that's piped in whole.
 - The order of the gaps, that only a gap of 0 reads as 0 mm, and that an exact offset reads back.
 - That the floor which a piece is taken to cover lies inside the piece, at any size.
-- The overlaps that are noted (against comparing every pair of pieces).
+- Which overlaps are noted, and which are strained joints (against comparing every pair of pieces).
 - The rest of the report's text, and the drawings.
