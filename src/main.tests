@@ -4,25 +4,14 @@ import random
 import server/scenarios {
   CommandResult, main_host, read_file, run_command, start_command, write_file,
 }
+import ./command/against_model { expect_survey, expect_to_lay }
+import ./command/harness { expect_report, refusal, section_of, with_tool }
 import ./floor { Floor, Footprint }
 import ./model {
   Model, model_with_holes, model_with_stacked_ends, model_with_strays, number_in, room_for,
 }
 import ./reader
 import ./samples { wooden }
-
-// Runs a test's commands on a machine that has a closed layout, and one that lacks a straight.
-fn with_tool(scene: fn()) {
-  scenarios.run(main, autostart: false, () => {
-    write_file("circle", wooden + "lay 8*E:left\n")
-    write_file("oval", wooden + "lay 4*E:left D 4*E:left\nspare A1 2*A2\n")
-    scene()
-  })
-}
-
-fn refusal(message: Str) -> CommandResult {
-  CommandResult { exit_code: 2, stderr: "toytrack: {message}\n" }
-}
 
 test "the exit code says whether the layout closes" with scenarios {
   with_tool(() => {
@@ -248,14 +237,6 @@ test "a reader that goes away ends the tool with 141" with scenarios {
     process = start_command("circle")
     process.close_output()
     expect process.wait_for_exit(1m) == 141
-  })
-}
-
-// Expects this whole report, with no sketch, for a layout that doesn't close.
-fn expect_report(layout: Str, report: Str, options: Str = "") {
-  with_tool(() => {
-    expect run_command("--no-sketch {options}", input: layout)
-      == CommandResult { exit_code: 1, stdout: report }
   })
 }
 
@@ -1102,39 +1083,6 @@ test "a switch's third end doesn't take the joint of an end that's named" with s
   })
 }
 
-// The lines under a heading of the report, without their indent.
-fn section_of(report: Str, title: Str) -> List<Text> {
-  body = report.cut_text("\n{title}:\n").1 else return []
-  body.cut_text("\n\n").0.lines().map(line => copy line.trim())
-}
-
-// Expects the report to list the model's joints and open ends, with each where the model has it.
-fn expect_survey(result: CommandResult, model: Model) {
-  (joints, open) = model.survey()
-  expect result.exit_code == if open.is_empty() { 0 } else { 1 }
-  expect section_of(result.stdout, "Ends that meet")
-      .join(" ")
-      .words()
-      .map(word => copy word)
-      .sorted()
-    == joints.sorted()
-
-  lines = section_of(result.stdout, "Open ends")
-  expect lines.size == open.size
-  for index, end in open {
-    place = end.tip.place
-    (x, y) = lines[index].cut('(').1?.cut(')').0.cut(',') else panic("an open end has a place")
-    expect lines[index].starts_with("{end.name}: {end.tip.fitting.name} of ")
-    expect x.to_float() is some(mm) and (mm - place.x).abs() < 0.0051
-    expect y?.trim().to_float() is some(mm) and (mm - place.y).abs() < 0.0051
-    expect lines[index].ends_with("facing {directions[place.eighths]}")
-  }
-}
-
-const directions: List<Text> = [
-  "east", "northeast", "north", "northwest", "west", "southwest", "south", "southeast",
-]
-
 test "the report lists the joints and open ends that a plain model has" (seed: u64) with scenarios {
   var rng = random.new(seed)
   var model = Model.draw(edit rng)
@@ -1145,28 +1093,6 @@ test "the report lists the joints and open ends that a plain model has" (seed: u
   }
 
   with_tool(() => expect_survey(run_command("--no-sketch", input: model.file), model))
-}
-
-// Follows a line such as "from 1a lay 2*A  # joins 3b" in the model, as the owner would on the
-// floor. Returns how many ends it joins.
-fn expect_to_lay(edit model: Model, line: Str) -> Int {
-  ["from", start, "lay", ..] = line.words().list() else panic("not a bridge: {line}")
-  (pieces, some(joined)) = line.trim_prefix("from {start} lay").cut_text("# joins ")
-    else panic("a suggested bridge names its finish")
-
-  first = model.laid.size
-  model.go_to(start)
-  for word in pieces.words() { expect model.lay_spares(word) }
-
-  names = joined.replace(" and ", " ").words().map(name => copy name)
-  expect model.survey().1.filter(end => end.name == start or names.has(end.name)) == []
-  tips = names.map(name => model.end_called(name))
-  expect model.tip.meets(tips[0])
-  for tip in tips[1..] {
-    expect model.laid[first..].any(piece => piece.branch_meets(tip))
-  }
-
-  1 + tips.size
 }
 
 // Takes the suggestion both in the model and in the file, and returns how many bridges it has.
