@@ -2,7 +2,7 @@
 import server/scenarios {
   CommandResult, main_host, read_file, run_command, start_command, write_file,
 }
-import ./command/against_model { expect_survey, expect_to_lay }
+import ./command/against_model { expect_survey, expect_to_lay, expect_to_lift_and_save }
 import ./command/harness { expect_report, refusal, section_of, with_tool }
 import ./floor { Floor, Footprint }
 import ./model {
@@ -43,31 +43,6 @@ test "the sketch can be left out" with scenarios {
   with_tool(() => {
     expect run_command("oval").stdout.ends_with("The suggested pieces are drawn as #.\n")
     expect run_command("oval --no-sketch").stdout.ends_with("Still spare after that: nothing\n")
-  })
-}
-
-test "the layout is saved with the suggestion taken, and the report is the same" with scenarios {
-  with_tool(() => {
-    expect run_command("oval --save fixed --svg oval.svg") == run_command("oval")
-    expect read_file("fixed")
-      == wooden + "lay 4*E:left D 4*E:left\nfrom 1a lay A1 2*A2  # joins 9b\n"
-    expect read_file("oval.svg") is not none and run_command("fixed").exit_code == 0
-
-    lost = run_command("oval --save no/folder")
-    expect lost.exit_code == 3 and lost.stderr.starts_with("toytrack: the layout wasn't saved")
-  })
-}
-
-test "with no suggestion, nothing is saved" with scenarios {
-  with_tool(() => {
-    write_file("fixed", "an earlier one")
-    arguments = each("circle", "oval -n 2")
-    expect run_command("{arguments} --save fixed") == CommandResult {
-      ..run_command(arguments),
-      stderr: "toytrack: there's no suggestion, so nothing was saved for --save\n",
-    }
-
-    expect read_file("fixed") == "an earlier one"
   })
 }
 
@@ -272,106 +247,6 @@ test "a suggestion that closes the layout does so when it's added to the file" w
     expect pasted.stdout.starts_with(
       "The layout closes exactly: 18 pieces, 19 joints, 0 open ends."
     )
-  })
-}
-
-// How many pieces of each kind a file has, on the floor and spare.
-fn stock_in(file: Str) -> List<Int> {
-  layout = reader.parse(file)
-  var stock = layout.kinds.map(kind => Int(kind.spare))
-  for piece in layout.pieces {
-    if not piece.is_lifted { stock[piece.kind] += 1 }
-  }
-
-  stock
-}
-
-// Saves the suggestion for the file "track" in its place, and takes it in the model too. Returns
-// how many pieces it lifts, or none if there's no suggestion.
-fn expect_to_lift_and_save(edit model: Model) -> Int? {
-  before = copy model
-  report = run_command("track --no-sketch -n 3 --lift 2 --save saved").stdout
-  suggestion = section_of(report, "Suggestion")
-  if suggestion.is_empty() { return none }
-
-  if suggestion[0].strip_prefix("lift ") is some(line) {
-    for word in line.cut('#').0.words() { model.lift(word.to_int() else panic("not a number")) }
-  }
-
-  staying = model.on_the_floor()
-  for line in suggestion.filter(line => line.starts_with("from ")) {
-    _ = expect_to_lay(edit model, line)
-  }
-
-  expect room_for(model.laid[before.laid.size..], staying) is not :blocked
-  was_open = before.survey().1
-  for end in model.survey().1 {
-    expect was_open.has(end) or number_in(end.name) > before.laid.size
-  }
-
-  read_back = run_command("saved --no-sketch -n 1")
-  expect_survey(read_back, model)
-  expect section_of(read_back.stdout, "Open ends") == section_of(report, "Ends still open")
-  expect section_of(read_back.stdout, "Gaps") == section_of(report, "Gaps that remain")
-  expect suggestion.last() == "Still spare after that: {model.spares_text()}"
-
-  saved = read_file("saved") else panic("there was a suggestion")
-  expect reader.parse(saved).kinds.map(kind => Int(kind.spare)) == model.spares
-  expect read_file("track") is some(track) and stock_in(saved) == stock_in(track)
-  write_file("track", saved)
-  write_file("saved", "")
-  model.lifted.size - before.lifted.size
-}
-
-// Returns how many rounds lifted something.
-fn expect_to_repeat(seed: u64) -> Int {
-  model = model_with_strays(seed)
-  expect_to_repeat_from(model, model.file)
-}
-
-fn expect_to_repeat_from(start: Model, file: Str) -> Int {
-  var model = copy start, rounds = 0
-  write_file("track", file)
-  while expect_to_lift_and_save(edit model) is some(lifted) { rounds += Int(lifted > 0) }
-  rounds
-}
-
-test "a saved layout is what the report promised, however often it's saved" (seed: u64)
-    with scenarios {
-  set_time_limit(120s)
-  with_tool(() => { _ = expect_to_repeat(seed) })
-}
-
-test "the model's layouts are often lifted and saved more than once" with scenarios {
-  set_time_limit(120s)
-  with_tool(() => {
-    var rounds = List<Int>()
-    for seed in 0..60 { rounds.push(expect_to_repeat(u64(seed))) }
-    expect rounds.count(count => count >= 1) >= 20 and rounds.count(count => count >= 2) >= 5
-  })
-}
-
-// Strays are often lifted, and plain holes take more of the spares.
-fn expect_to_repeat_with_own_lines(seed: u64) -> Int {
-  model = if seed % 2 == 0 { model_with_strays(seed) } else { model_with_holes(seed) }
-  expect_to_repeat_from(model, model.file_with_own_lines(~seed))
-}
-
-test "a saved layout with own lines is what the report promised too" (seed: u64) with scenarios {
-  set_time_limit(120s)
-  with_tool(() => { _ = expect_to_repeat_with_own_lines(seed) })
-}
-
-test "the model's layouts with own lines often lift, and often lay borrowed pieces" with scenarios {
-  set_time_limit(120s)
-  with_tool(() => {
-    var lifting = 0, borrowing = 0
-    for seed in 0..60 {
-      lifting += Int(expect_to_repeat_with_own_lines(u64(seed)) > 0)
-      borrowing += Int(read_file("track") is some(track) and track.contains("# borrowed"))
-    }
-
-    expect lifting >= 10 and borrowing >= 10
   })
 }
 

@@ -1,6 +1,7 @@
 // Helpers that check what the command prints against the plain model of a train set.
-import server/scenarios { CommandResult }
-import ../model { Model }
+import server/scenarios { CommandResult, read_file, run_command, write_file }
+import ../model { Model, number_in, room_for }
+import ../reader
 import ./harness { section_of }
 
 const directions: List<Text> = [
@@ -50,4 +51,52 @@ pub fn expect_to_lay(edit model: Model, line: Str) -> Int {
   }
 
   1 + tips.size
+}
+
+// Saves the suggestion for the file "track" in its place, and takes it in the model too. Returns
+// how many pieces it lifts, or none if there's no suggestion.
+pub fn expect_to_lift_and_save(edit model: Model) -> Int? {
+  before = copy model
+  report = run_command("track --no-sketch -n 3 --lift 2 --save saved").stdout
+  suggestion = section_of(report, "Suggestion")
+  if suggestion.is_empty() { return none }
+
+  if suggestion[0].strip_prefix("lift ") is some(line) {
+    for word in line.cut('#').0.words() { model.lift(word.to_int() else panic("not a number")) }
+  }
+
+  staying = model.on_the_floor()
+  for line in suggestion.filter(line => line.starts_with("from ")) {
+    _ = expect_to_lay(edit model, line)
+  }
+
+  expect room_for(model.laid[before.laid.size..], staying) is not :blocked
+  was_open = before.survey().1
+  for end in model.survey().1 {
+    expect was_open.has(end) or number_in(end.name) > before.laid.size
+  }
+
+  read_back = run_command("saved --no-sketch -n 1")
+  expect_survey(read_back, model)
+  expect section_of(read_back.stdout, "Open ends") == section_of(report, "Ends still open")
+  expect section_of(read_back.stdout, "Gaps") == section_of(report, "Gaps that remain")
+  expect suggestion.last() == "Still spare after that: {model.spares_text()}"
+
+  saved = read_file("saved") else panic("there was a suggestion")
+  expect reader.parse(saved).kinds.map(kind => Int(kind.spare)) == model.spares
+  expect read_file("track") is some(track) and stock_in(saved) == stock_in(track)
+  write_file("track", saved)
+  write_file("saved", "")
+  model.lifted.size - before.lifted.size
+}
+
+// How many pieces of each kind a file has, on the floor and spare.
+fn stock_in(file: Str) -> List<Int> {
+  layout = reader.parse(file)
+  var stock = layout.kinds.map(kind => Int(kind.spare))
+  for piece in layout.pieces {
+    if not piece.is_lifted { stock[piece.kind] += 1 }
+  }
+
+  stock
 }
