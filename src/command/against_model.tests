@@ -53,35 +53,47 @@ pub fn expect_to_lay(edit model: Model, line: Str) -> Int {
   1 + tips.size
 }
 
-// Saves the suggestion for the file "track" in its place, and takes it in the model too. Returns
-// how many pieces it lifts, or none if there's no suggestion.
-pub fn expect_to_lift_and_save(edit model: Model) -> Int? {
-  before = copy model
-  report = run_command("track --no-sketch -n 3 --lift 2 --save saved").stdout
+// Takes the report's suggestion in the model, and expects it to have room and to leave the spares
+// that it says. Returns how many ends its bridges join.
+pub fn expect_to_take_suggestion(edit model: Model, report: Str) -> Int {
   suggestion = section_of(report, "Suggestion")
-  if suggestion.is_empty() { return none }
-
   if suggestion[0].strip_prefix("lift ") is some(line) {
     for word in line.cut('#').0.words() { model.lift(word.to_int() else panic("not a number")) }
   }
 
   staying = model.on_the_floor()
+  first_added = model.laid.size
+  var joined = 0
   for line in suggestion.filter(line => line.starts_with("from ")) {
-    _ = expect_to_lay(edit model, line)
+    joined += expect_to_lay(edit model, line)
   }
 
-  expect room_for(model.laid[before.laid.size..], staying) is not :blocked
+  expect room_for(model.laid[first_added..], staying) is not :blocked
+  expect suggestion.last() == "Still spare after that: {model.spares_text()}"
+  joined
+}
+
+// `read_back` is a run on a file that has taken the report's suggestion, as the model has.
+pub fn expect_as_promised(read_back: CommandResult, report: Str, model: Model) {
+  expect_survey(read_back, model)
+  expect section_of(read_back.stdout, "Open ends") == section_of(report, "Ends still open")
+  expect section_of(read_back.stdout, "Gaps") == section_of(report, "Gaps that remain")
+}
+
+// Saves the suggestion for the file "track" in its place, and takes it in the model too. Returns
+// how many pieces it lifts, or none if there's no suggestion.
+pub fn expect_to_lift_and_save(edit model: Model) -> Int? {
+  before = copy model
+  report = run_command("track --no-sketch -n 3 --lift 2 --save saved").stdout
+  if section_of(report, "Suggestion").is_empty() { return none }
+
+  _ = expect_to_take_suggestion(edit model, report)
   was_open = before.survey().1
   for end in model.survey().1 {
     expect was_open.has(end) or number_in(end.name) > before.laid.size
   }
 
-  read_back = run_command("saved --no-sketch -n 1")
-  expect_survey(read_back, model)
-  expect section_of(read_back.stdout, "Open ends") == section_of(report, "Ends still open")
-  expect section_of(read_back.stdout, "Gaps") == section_of(report, "Gaps that remain")
-  expect suggestion.last() == "Still spare after that: {model.spares_text()}"
-
+  expect_as_promised(run_command("saved --no-sketch -n 1"), report, model)
   saved = read_file("saved") else panic("there was a suggestion")
   expect reader.parse(saved).kinds.map(kind => Int(kind.spare)) == model.spares
   expect read_file("track") is some(track) and stock_in(saved) == stock_in(track)

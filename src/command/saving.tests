@@ -1,6 +1,6 @@
 // The layout that --save writes, and how it reads back.
 import server/scenarios { CommandResult, read_file, run_command, write_file }
-import ../model { Model, model_with_holes, model_with_strays }
+import ../model { model_with_holes, model_with_strays }
 import ../samples { wooden }
 import ./against_model { expect_to_lift_and_save }
 import ./harness { with_tool }
@@ -30,15 +30,12 @@ test "with no suggestion, nothing is saved" with scenarios {
   })
 }
 
-// Returns how many rounds lifted something.
-fn expect_to_repeat(seed: u64) -> Int {
-  model = model_with_strays(seed)
-  expect_to_repeat_from(model, model.file)
-}
-
-fn expect_to_repeat_from(start: Model, file: Str) -> Int {
-  var model = copy start, rounds = 0
-  write_file("track", file)
+// Saves a drawn layout until there's no suggestion. Returns how many rounds lifted something.
+fn expect_to_repeat(seed: u64, has_own_lines: Bool) -> Int {
+  // Strays are often lifted, and plain holes take more of the spares, such as borrowed ones.
+  is_plain = has_own_lines and seed % 2 == 1
+  var model = if is_plain { model_with_holes(seed) } else { model_with_strays(seed) }, rounds = 0
+  write_file("track", if has_own_lines { model.file_with_own_lines(~seed) } else { model.file })
   while expect_to_lift_and_save(edit model) is some(lifted) { rounds += Int(lifted > 0) }
   rounds
 }
@@ -46,27 +43,24 @@ fn expect_to_repeat_from(start: Model, file: Str) -> Int {
 test "a saved layout is what the report promised, however often it's saved" (seed: u64)
     with scenarios {
   set_time_limit(120s)
-  with_tool(() => { _ = expect_to_repeat(seed) })
+  with_tool(() => { _ = expect_to_repeat(seed, has_own_lines: false) })
 }
 
 test "the model's layouts are often lifted and saved more than once" with scenarios {
   set_time_limit(120s)
   with_tool(() => {
     var rounds = List<Int>()
-    for seed in 0..60 { rounds.push(expect_to_repeat(u64(seed))) }
+    for seed in 0..60 {
+      rounds.push(expect_to_repeat(u64(seed), has_own_lines: false))
+    }
+
     expect rounds.count(count => count >= 1) >= 20 and rounds.count(count => count >= 2) >= 5
   })
 }
 
-// Strays are often lifted, and plain holes take more of the spares.
-fn expect_to_repeat_with_own_lines(seed: u64) -> Int {
-  model = if seed % 2 == 0 { model_with_strays(seed) } else { model_with_holes(seed) }
-  expect_to_repeat_from(model, model.file_with_own_lines(~seed))
-}
-
 test "a saved layout with own lines is what the report promised too" (seed: u64) with scenarios {
   set_time_limit(120s)
-  with_tool(() => { _ = expect_to_repeat_with_own_lines(seed) })
+  with_tool(() => { _ = expect_to_repeat(seed, has_own_lines: true) })
 }
 
 test "the model's layouts with own lines often lift, and often lay borrowed pieces" with scenarios {
@@ -74,7 +68,7 @@ test "the model's layouts with own lines often lift, and often lay borrowed piec
   with_tool(() => {
     var lifting = 0, borrowing = 0
     for seed in 0..60 {
-      lifting += Int(expect_to_repeat_with_own_lines(u64(seed)) > 0)
+      lifting += Int(expect_to_repeat(u64(seed), has_own_lines: true) > 0)
       borrowing += Int(read_file("track") is some(track) and track.contains("# borrowed"))
     }
 

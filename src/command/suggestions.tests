@@ -1,10 +1,13 @@
 // That bridges and suggestions join the ends that they name, even where ends are stacked.
 import server/scenarios { CommandResult, run_command, write_file }
 import ../floor { Floor }
-import ../model { Model, model_with_holes, model_with_stacked_ends, room_for }
+import ../model { Model, model_with_holes, model_with_stacked_ends }
 import ../reader
 import ../samples { wooden }
-import ./against_model { expect_survey, expect_to_lay, expect_to_lift_and_save }
+import ./against_model {
+  expect_as_promised, expect_survey, expect_to_lay, expect_to_lift_and_save,
+  expect_to_take_suggestion,
+}
 import ./harness { section_of, with_tool }
 
 test "a suggestion that closes the layout does so when it's added to the file" with scenarios {
@@ -35,20 +38,17 @@ fn expect_suggestion_to_work(before: Model) -> Int {
   lines = suggestion.filter(line => line.starts_with("from "))
   if lines.is_empty() { return 0 }
 
-  var after = copy before, joined = 0
-  for line in lines { joined += expect_to_lay(edit after, line) }
+  var after = copy before
+  joined = expect_to_take_suggestion(edit after, report)
   added = after.laid[before.laid.size..]
   open = after.survey().1.size
-  expect room_for(added, before.laid) is not :blocked
 
   // Each bridge closes the ends that it names, and only a switch's branch can open another.
   loose_branches = added.count(piece => piece.move.ends.size == 3) - (joined - 2 * lines.size)
   expect open <= before.survey().1.size - joined + loose_branches
 
   pasted = run_command("--no-sketch -n 1", input: before.file + lines.join("\n"))
-  expect_survey(pasted, after)
-  expect section_of(pasted.stdout, "Open ends") == section_of(report, "Ends still open")
-  expect section_of(pasted.stdout, "Gaps") == section_of(report, "Gaps that remain")
+  expect_as_promised(pasted, report, after)
 
   // The bridges add no overlap, though one that was there is noted once it's no strained joint.
   laid = reader.parse(before.file)
@@ -63,10 +63,8 @@ fn expect_suggestion_to_work(before: Model) -> Int {
     "leaves {open.with_noun("open end", "open ends")}"
   }
 
-  expect suggestion[lines.size..] == [
-    "That takes {added.size.with_noun("piece", "pieces")}, and {outcome}.",
-    "Still spare after that: {after.spares_text()}",
-  ]
+  expect suggestion[lines.size..suggestion.size - 1]
+    == ["That takes {added.size.with_noun("piece", "pieces")}, and {outcome}."]
   lines.size
 }
 
