@@ -176,6 +176,58 @@ test "ends that point the same way have a gap if nothing faces them" with scenar
     """)
 }
 
+test "ends in the same place have a gap if their connectors don't fit" with scenarios {
+  layout = """
+    piece Q curve 110 left 90 ends clip clip
+    piece S straight 128 ends clip clip
+    piece T straight 128 ends clip peg
+    lay S 2*Q:right T 2*Q:right
+    """
+  expect_report(layout, """
+    The layout doesn't close: 6 pieces, 5 joints, 2 open ends.
+
+    Ends that meet:
+      1a=6a  1b=2b  2a=3b  3a=4a  5a=6b
+
+    Open ends:
+      4b: peg of T at (0, -220), facing west
+      5b: clip of Q at (0, -220), facing east
+
+    Gaps:
+      4b to 5b: in the same place, a peg doesn't fit a clip
+
+    The spares make no bridge of up to 8 pieces.
+
+    """)
+}
+
+test "a gap of a few micrometers is shown to three digits" with scenarios {
+  layout = """
+    piece A straight 144
+    piece B straight 139.34
+    piece E curve 202 left flips
+    lay 3*A B 4*E:left E:right 2*E:left E:right 4*E:left
+    """
+  expect_report(layout, """
+    The layout doesn't close: 16 pieces, 15 joints, 2 open ends.
+
+    Ends that meet:
+      1b=2a  2b=3a  3b=4a  4b=5a  5b=6a  6b=7a  7b=8a  8b=9a
+      9b=10a  10b=11a  11b=12a  12b=13a  13b=14a  14b=15a  15b=16a
+
+    Open ends:
+      1a: socket of A at (0, 0), facing west
+      16b: peg of E at (-0.00228, 0), facing east
+
+    Gaps:
+      1a to 16b: 0.00228 mm apart
+        exactly 571.34 - 404√2 mm east and 0 mm north
+
+    The spares make no bridge of up to 8 pieces.
+
+    """)
+}
+
 test "the gaps that remain after a suggestion are between facing ends too" with scenarios {
   layout = """
     piece A straight 144

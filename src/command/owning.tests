@@ -197,6 +197,13 @@ test "a piece too many is refused, unless it's lifted again" with scenarios {
   })
 }
 
+test "a mistake on a line is reported before a piece too many" with scenarios {
+  with_tool(() => {
+    expect run_command("", input: "piece E curve 202 left flips\nown 7*E\nlay 8*E:left\nlift 9\n")
+      == refusal("line 4: expected the number of a piece that's already laid, but found '9'")
+  })
+}
+
 test "of the kinds that fall short, the one that's defined first is named" with scenarios {
   layout = """
     piece A straight 144

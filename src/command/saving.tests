@@ -3,7 +3,7 @@ import server/scenarios { CommandResult, read_file, run_command, write_file }
 import ../model { model_with_holes, model_with_strays }
 import ../samples { wooden }
 import ./against_model { expect_to_lift_and_save }
-import ./harness { with_tool }
+import ./harness { refusal, with_tool }
 
 test "the layout is saved with the suggestion taken, and the report is the same" with scenarios {
   with_tool(() => {
@@ -14,6 +14,67 @@ test "the layout is saved with the suggestion taken, and the report is the same"
 
     lost = run_command("oval --save no/folder")
     expect lost.exit_code == 3 and lost.stderr.starts_with("toytrack: the layout wasn't saved")
+  })
+}
+
+test "a borrowed piece that's laid is saved as owned, and the layout then closes" with scenarios {
+  oval = """
+    piece A straight 144
+    piece E curve 202 left flips
+    own 3*A 8*E
+    lay 2*A 4*E:left
+    skip 2*A
+    lay 4*E:left
+    spare 2*A  # borrowed
+
+    """
+  report = """
+    The layout doesn't close: 10 pieces, 9 joints, 2 open ends.
+
+    Ends that meet:
+      1a=10b  1b=2a  2b=3a  3b=4a  4b=5a  5b=6a  7b=8a  8b=9a
+      9b=10a
+
+    Open ends:
+      6b: peg of E at (288, 404), facing west
+      7a: socket of E at (0, 404), facing east
+
+    Gaps:
+      6b to 7a: 288 mm apart
+        exactly -288 mm east and 0 mm north
+
+    Bridges, if you build just one:
+      6b to 7a (1 way)
+        from 6b lay 2*A
+
+    Suggestion:
+      from 6b lay 2*A  # joins 7a
+      That takes 2 pieces, and closes the layout exactly.
+      Still spare after that: A
+
+    """
+  closed = """
+    The layout closes exactly: 12 pieces, 12 joints, 0 open ends.
+
+    Ends that meet:
+      1a=10b  1b=2a  2b=3a  3b=4a  4b=5a  5b=6a  6b=11a  7a=12b
+      7b=8a  8b=9a  9b=10a  11b=12a
+
+    """
+  with_tool(() => {
+    write_file("oval", oval)
+    expect run_command("oval --no-sketch --save next")
+      == CommandResult { exit_code: 1, stdout: report }
+    expect read_file("next") == oval.trim_suffix("spare 2*A  # borrowed\n") + """
+      from 6b lay 2*A  # joins 7a
+      own A  # borrowed, and now laid
+      spare A
+
+      """
+    expect run_command("next --no-sketch") == CommandResult { exit_code: 0, stdout: closed }
+    expect run_command("oval --svg out --save ./out")
+      == refusal("--svg and --save name the same file")
+    expect read_file("out") is none
   })
 }
 

@@ -8,7 +8,106 @@ import ./against_model {
   expect_as_promised, expect_survey, expect_to_lay, expect_to_lift_and_save,
   expect_to_take_suggestion,
 }
-import ./harness { section_of, with_tool }
+import ./harness { expect_report, section_of, with_tool }
+
+test "a bridge is listed, suggested and sketched, with the gap that remains" with scenarios {
+  layout = """
+    piece A straight 144
+    piece D straight 216
+    lay A
+    skip D
+    lay A
+    spare D
+    """
+  report = """
+    The layout doesn't close: 2 pieces, 0 joints, 4 open ends.
+
+    Open ends:
+      1a: socket of A at (0, 0), facing west
+      1b: peg of A at (144, 0), facing east
+      2a: socket of A at (360, 0), facing west
+      2b: peg of A at (504, 0), facing east
+
+    Gaps:
+      1a to 2a: 360 mm apart, 180° out of line, a socket doesn't fit a socket
+        exactly 360 mm east and 0 mm north
+      1b to 2a: 216 mm apart
+        exactly 216 mm east and 0 mm north
+      1b to 2b: 360 mm apart, 180° out of line, a peg doesn't fit a peg
+        exactly 360 mm east and 0 mm north
+
+    Bridges, if you build just one:
+      1b to 2a (1 way)
+        from 1b lay D
+
+    Suggestion:
+      from 1b lay D  # joins 2a
+      That takes 1 piece, and leaves 2 open ends.
+      Still spare after that: nothing
+
+    Ends still open:
+      1a: socket of A at (0, 0), facing west
+      2b: peg of A at (504, 0), facing east
+
+    Gaps that remain:
+      1a to 2b: 504 mm apart
+        exactly 504 mm east and 0 mm north
+
+         1a                1b                         2a                2b
+          ⠉⠉⠉⠉⠉⠉⠉⠉⠉⠉⠉⠉⠉⠉⠉⠉⠉⠉############################⠉⠉⠉⠉⠉⠉⠉⠉⠉⠉⠉⠉⠉⠉⠉⠉⠉⠉
+
+    The suggested pieces are drawn as #.
+
+    """
+  with_tool(() => {
+    expect run_command("", input: layout) == CommandResult { exit_code: 1, stdout: report }
+  })
+}
+
+test "a switch that joins three ends is the one way that's shown" with scenarios {
+  layout = """
+    piece A straight 144
+    piece E curve 202 left flips
+    piece L switch straight 144 curve 202 left
+    piece R switch straight 144 curve 202 right ends peg socket socket
+    lay L:ab 4*E:left
+    skip R:ba
+    lay 4*E:left
+    from 1c lay 2*E:left
+    spare R A
+    """
+  report = """
+    The layout doesn't close: 11 pieces, 10 joints, 3 open ends.
+
+    Ends that meet:
+      1a=9b  1b=2a  1c=10a  2b=3a  3b=4a  4b=5a  6b=7a  7b=8a
+      8b=9a  10b=11a
+
+    Open ends:
+      5b: peg of E at (144, 404), facing west
+      6a: socket of E at (0, 404), facing east
+      11b: peg of E at (142.84, 344.84), facing northwest
+
+    Gaps:
+      5b to 11b: 59.18 mm apart, 135° out of line, a peg doesn't fit a peg
+        exactly 101√2 - 144 mm east and 101√2 - 202 mm north
+      5b to 6a: 144 mm apart
+        exactly -144 mm east and 0 mm north
+
+    Bridges, if you build just one:
+      5b to 6a (2 ways, 1 shown)
+        from 5b lay R:ba  # adds 1 switch, and also joins 11b
+      6a to 11b (1 way)
+        from 6a lay R:ac  # adds 1 switch, and also joins 5b
+
+    Suggestion:
+      from 5b lay R:ba  # joins 6a and 11b
+      That takes 1 piece, and closes the layout exactly.
+      Still spare after that: A
+
+    """
+  expect_report(layout, report, "-w 1")
+}
 
 test "a suggestion that closes the layout does so when it's added to the file" with scenarios {
   with_tool(() => {
