@@ -3,11 +3,11 @@ import random
 import ./geometry { Pose }
 import ./layout { Width }
 import ./samples { wooden_layout }
-import ./survey { Survey }
+import ./survey { open_ends_of }
 
 fn overlaps_in(lines: Str) -> List<(Size, Size)> {
   layout = wooden_layout(lines)
-  Floor.of(layout).overlaps(layout, Survey.of(layout.ends()).open)
+  Floor.of(layout).overlaps(layout, open_ends_of(layout))
 }
 
 test "track that's only joined doesn't overlap" {

@@ -7,7 +7,7 @@ import ./pieces { Kind }
 import ./plan { Plan, choose }
 import ./runs { Lift, Runs }
 import ./search { Prices, find_bridges }
-import ./survey { Survey }
+import ./survey { Survey, open_ends_of }
 
 // One limit covers all of the lifts, and keeps them to seconds. Its unit is about the time that it
 // takes to look at the floor under one of a footprint's discs, and these prices are in that unit.
@@ -81,7 +81,7 @@ pub fn find_lift(
 
   // Even where pieces stay down, each bridge runs between ends that are open after the lift.
   claim if layout.after_lifting(result.plan.lifted) returns staying
-      and open_in(staying) returns ends {
+      and open_ends_of(staying) returns ends {
     result.plan == unlifted or run_between(result.plan.bridges, ends)
   }
 
@@ -168,8 +168,6 @@ fn Score.is_unbeatable(self, layout: Layout, open_count: Size) -> Bool {
   @still_open <= fewest_open and @branches == 0
 }
 
-fn open_in(layout: Layout) -> List<PieceEnd> { Survey.of(layout.ends()).open }
-
 fn try_lift(
   layout: Layout,
   was_open: Set<PieceEnd>,
@@ -180,12 +178,12 @@ fn try_lift(
   claim result.plan.lifted == lifted and result.plan.keeps_to_spares(layout)
   claim no_end_is_shared(result.plan.bridges)
   claim are_buildable(layout, result.plan.bridges, max_pieces)
-  claim if layout.after_lifting(lifted) returns staying and open_in(staying) returns ends {
+  claim if layout.after_lifting(lifted) returns staying and open_ends_of(staying) returns ends {
     run_between(result.plan.bridges, ends)
   }
 
   rest = layout.after_lifting(lifted)
-  open = open_in(rest)
+  open = open_ends_of(rest)
   floor = Floor.of(rest)
   prices = search_prices(rest, max_pieces)
   found = find_bridges(rest, floor, open, max_pieces, effort, prices)
@@ -214,7 +212,8 @@ fn without_putting_back(layout: Layout, runs: Runs, take plan: Plan) -> Plan {
   proved require plan.keeps_to_spares(layout) and no_end_is_shared(plan.bridges)
   claim result.keeps_to_spares(layout) and no_end_is_shared(result.bridges)
   claim result.lifted.size <= plan.lifted.size
-  claim if layout.after_lifting(result.lifted) returns staying and open_in(staying) returns ends {
+  claim if layout.after_lifting(result.lifted) returns staying
+      and open_ends_of(staying) returns ends {
     result == plan or run_between(result.bridges, ends)
   }
 
@@ -230,7 +229,7 @@ fn without_putting_back(layout: Layout, runs: Runs, take plan: Plan) -> Plan {
 
   if lifted.size == plan.lifted.size { return plan }
   rest = layout.after_lifting(lifted)
-  open = open_in(rest)
+  open = open_ends_of(rest)
   var bridges = List<Bridge>()
   for bridge in shortened {
     invariant run_between(bridges, open) and are_cut_from(bridges, plan.bridges, layout.kinds)

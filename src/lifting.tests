@@ -124,7 +124,7 @@ fn rank_of(open: [Text], rest: Layout, numbers: [Int], bridges: [Bridge]) -> Ran
   var built = copy rest
   built.pieces.append(bridges.flat_map(bridge => bridge.pieces()))
   var joined = Int(open.size), new = 0
-  for end in Survey.of(built.ends()).open {
+  for end in open_ends_of(built) {
     if end.piece >= rest.pieces.size {
       new += 1
     } else if open.has(end.name()) {
@@ -188,7 +188,7 @@ fn expect_best_lift(model: Model, max_lifted: Int) -> Int {
   var ranks = List<Rank>(), lucky_ranks = List<Rank>()
   for numbers in model.liftable_sets(max_lifted) + [List<Int>()] {
     rest = lifted_by_hand(model, numbers)
-    candidates = find_bridges(rest, Floor.of(rest), Survey.of(rest.ends()).open, 3).bridges
+    candidates = find_bridges(rest, Floor.of(rest), open_ends_of(rest), 3).bridges
     for choice in choices_among(rest, candidates) {
       rank = rank_of(open, rest, numbers, choice) else continue
       if has_crossover(rest, choice) { lucky_ranks.push(rank) } else { ranks.push(rank) }
@@ -290,7 +290,7 @@ fn expect_no_needless_lift(seed: u64, effort: Size) -> Bool {
     rank_of(open, reader.parse(edited.file), numbers, plan.bridges) else panic("it has a break")
   for other in model.liftable_sets(complete_up_to) {
     rest = lifted_by_hand(model, other)
-    left_open = Survey.of(rest.ends()).open
+    left_open = open_ends_of(rest)
     bare = left_open.filter(end => not open.has(end.name()))
     candidates = find_bridges(rest, Floor.of(rest), left_open, 4).bridges
     rival =

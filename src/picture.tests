@@ -1,10 +1,10 @@
 import ./floor { Floor }
 import ./samples { wooden_layout }
-import ./survey { Survey }
+import ./survey { Survey, open_ends_of }
 
 fn picture_of(lines: Str) -> Text {
   layout = wooden_layout(lines)
-  open = Survey.of(layout.ends()).open
+  open = open_ends_of(layout)
   draw(layout, open, Advice.of(layout, Floor.of(layout), open, 4, 3))
 }
 

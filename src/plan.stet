@@ -3,7 +3,7 @@ import ./allotment { Allotment, used }
 import ./bridge { Bridge, Cost, no_end_is_shared }
 import ./floor { Footprint }
 import ./layout { Layout, PieceEnd }
-import ./survey { Survey }
+import ./survey { open_ends_of }
 
 // How many comparisons of bridges may go into improving on the first plan.
 const usual_effort = 20_000_000
@@ -224,6 +224,4 @@ pub fn Plan.applied_to(self, layout: Layout) -> Layout {
   built
 }
 
-pub fn Plan.open_ends(self, layout: Layout) -> List<PieceEnd> {
-  Survey.of(@applied_to(layout).ends()).open
-}
+pub fn Plan.open_ends(self, layout: Layout) -> List<PieceEnd> { open_ends_of(@applied_to(layout)) }

@@ -4,10 +4,9 @@ import ./model { model_with_holes }
 import ./reader
 import ./samples { wooden_layout }
 import ./search { find_bridges }
-import ./survey { Survey }
 
 fn candidates_for(layout: Layout, max_pieces: Int = 4) -> List<Bridge> {
-  find_bridges(layout, Floor.of(layout), Survey.of(layout.ends()).open, max_pieces).bridges
+  find_bridges(layout, Floor.of(layout), open_ends_of(layout), max_pieces).bridges
 }
 
 fn plan_in(lines: Str, effort: Size = usual_effort) -> (List<Text>, Bool) {
@@ -49,7 +48,7 @@ test "ten holes are all filled, though a switch could join three of their ends" 
     """)
   candidates = candidates_for(layout, 8)
   expect candidates.any(bridge => not bridge.also_joins.is_empty())
-  expect Survey.of(choose(layout, candidates).applied_to(layout).ends()).open.is_empty()
+  expect open_ends_of(choose(layout, candidates).applied_to(layout)).is_empty()
 }
 
 test "two bridges don't cross" {
@@ -91,7 +90,7 @@ test "fills the most holes with the fewest pieces" (
   expect plan.is_best
   expect (-plan.bridges.size, built.pieces.size - layout.pieces.size)
     == best_filling(holes, long, medium, short)
-  expect Survey.of(built.ends()).open.size == 2 + 2 * (holes.size - plan.bridges.size)
+  expect open_ends_of(built).size == 2 + 2 * (holes.size - plan.bridges.size)
 }
 
 // The most ends joined, then the fewest new open ends, then the fewest pieces. Lower is better.
@@ -146,7 +145,7 @@ test "with curves and switches too, no choice of bridges beats the plan" (seed: 
 
 test "a plan joins the ends that it must, even if another would lay fewer pieces" {
   layout = wooden_layout("lay A; skip D; lay A; skip A1; lay A; spare 2*A1")
-  open = Survey.of(layout.ends()).open
+  open = open_ends_of(layout)
   candidates = candidates_for(layout)
   expect choose(layout, candidates).bridges.map(bridge => bridge.start.name()) == ["2b"]
   expect choose(layout, candidates, must_join: [open[2]]).bridges.map(bridge => bridge.start.name())
@@ -192,11 +191,11 @@ test "a run of pieces with a switch in it is put back" (before: Arm, after: Arm,
   lines = "lay A; skip {run}; lay A; {to_branch}; lay A; spare {switch} {spares}"
   whole = wooden_layout("{lines}; from 1b lay {run}")
   if not Floor.of(whole).overlaps(whole, []).is_empty() { return }
-  expect Survey.of(whole.ends()).open.size == 3
+  expect open_ends_of(whole).size == 3
 
   layout = wooden_layout(lines)
   built = choose(layout, candidates_for(layout, 5)).applied_to(layout)
-  expect Survey.of(built.ends()).open.size <= 3
+  expect open_ends_of(built).size <= 3
 }
 
 // Fine track is covered by many more discs. That mustn't make each comparison slow, or the limit on

@@ -1,5 +1,6 @@
 import ./floor { Floor }
 import ./samples { wooden_layout }
+import ./survey { open_ends_of }
 
 fn findings_in(lines: Str) -> Text {
   layout = wooden_layout(lines)
@@ -47,7 +48,7 @@ test "ends in the same place don't join if they're out of line or don't fit" {
 }
 
 fn advice_for(layout: Layout, max_pieces: Size = 8) -> Advice {
-  Advice.of(layout, Floor.of(layout), Survey.of(layout.ends()).open, max_pieces, 2)
+  Advice.of(layout, Floor.of(layout), open_ends_of(layout), max_pieces, 2)
 }
 
 fn suggestions_for(lines: Str) -> Text {
@@ -209,7 +210,7 @@ test "each printed bridge joins its ends when it's added to the file" (hole: Hol
   layout = wooden_layout(lines)
   for bridge in advice_for(layout, 4).alternatives.flat_map(each => each.best) {
     built = wooden_layout("{lines}; {bridge_line(layout, bridge)}")
-    open = Survey.of(built.ends()).open
+    open = open_ends_of(built)
     expect not open.has(bridge.start) and not open.has(bridge.finish)
     expect open.size == 2 + bridge.switch_count(layout.kinds) - 2 * bridge.also_joins.size
     for index, kind in layout.kinds {

@@ -1,10 +1,10 @@
 import ./advice { Advice }
 import ./floor { Floor }
-import ./survey { Survey }
+import ./survey { open_ends_of }
 
 fn saved(source: Str) -> Text {
   layout = reader.parse(source)
-  open = Survey.of(layout.ends()).open
+  open = open_ends_of(layout)
   layout_file(source, layout, Advice.of(layout, Floor.of(layout), open, 1, 1).plan)
 }
 

@@ -5,7 +5,7 @@ import ./layout { Layout, PieceEnd }
 import ./outline { Bounds, Spot, length_of, mm }
 import ./pieces { Piece }
 import ./plan { Plan }
-import ./survey { Survey }
+import ./survey { Survey, open_ends_of }
 
 // Spots along the middle of one route.
 pub type CenterLine = List<Spot> where it.size >= 2
@@ -51,7 +51,7 @@ pub fn Overlay.of(layout: Layout, open: [PieceEnd], bridges: [Bridge]) -> Overla
 pub fn Overlay.of_plan(layout: Layout, open: [PieceEnd], plan: Plan) -> Overlay {
   if plan.lifted.is_empty() { return Overlay.of(layout, open, plan.bridges) }
   rest = layout.after_lifting(plan.lifted)
-  overlay = Overlay.of(rest, Survey.of(rest.ends()).open, plan.bridges)
+  overlay = Overlay.of(rest, open_ends_of(rest), plan.bridges)
   Overlay { ..overlay, lifted: plan.lifted }
 }
 

@@ -2,10 +2,10 @@ import random
 import ./model { Laid, Model, Named, Room, Tip, model_with_stacked_ends, room_for }
 import ./reader
 import ./samples { wooden_layout }
-import ./survey { Survey }
+import ./survey { open_ends_of }
 
 fn search_in(layout: Layout, max_pieces: Size, effort: Size = usual_effort) -> Found {
-  find_bridges(layout, Floor.of(layout), Survey.of(layout.ends()).open, max_pieces, effort)
+  find_bridges(layout, Floor.of(layout), open_ends_of(layout), max_pieces, effort)
 }
 
 // The ends and the pieces' names, in alphabetical order.
@@ -76,7 +76,7 @@ fn lay_every_sequence(
   ways: [Way],
   edit found: Set<Text>,
 ) {
-  for finish in Survey.of(layout.ends()).open {
+  for finish in open_ends_of(layout) {
     is_later = (start.piece, start.index) < (finish.piece, finish.index)
     if is_later and finish.end == tip.mate() { found.add(describe(layout, start, ways, finish)) }
   }
@@ -113,7 +113,7 @@ test "finds just what trying every sequence does" (hole: Hole, extra: Spares, ow
   layout = wooden_layout(lines)
 
   var expected = Set<Text>()
-  for start in Survey.of(layout.ends()).open {
+  for start in open_ends_of(layout) {
     lay_every_sequence(layout, layout, start, start.end, [], edit expected)
   }
 

@@ -2,12 +2,12 @@ import ./advice { Advice }
 import ./floor { Floor }
 import ./samples { wooden_layout }
 import ./scene { laid_track }
-import ./survey { Survey }
+import ./survey { open_ends_of }
 import ./geometry
 
 fn sketch_of(lines: Str) -> Text {
   layout = wooden_layout(lines)
-  open = Survey.of(layout.ends()).open
+  open = open_ends_of(layout)
   plan = Advice.of(layout, Floor.of(layout), open, 4, 1).plan
   draw(laid_track(layout), Overlay.of(layout, open, plan.bridges))
 }

@@ -69,6 +69,8 @@ pub fn Survey.of(ends: [PieceEnd]) -> Survey {
   Survey { joints, open }
 }
 
+pub fn open_ends_of(layout: Layout) -> List<PieceEnd> { Survey.of(layout.ends()).open }
+
 // No end of a layout is in two joints, or both joined and open, or neither.
 pub proof fn each_end_is_listed_once(layout: Layout) {
   claim if layout.ends() returns ends {
