@@ -1,4 +1,4 @@
-import ./advice { Advice }
+import ./advice { advice_for }
 import ./allotment { Allotment }
 import ./bridge { Bridge }
 import ./floor { Footprint }
@@ -15,9 +15,8 @@ fn lifted_in(
   max_pieces: Int,
   effort: Size = usual_effort,
 ) -> Lifted {
-  survey = Survey.of(layout.ends())
-  unlifted = Advice.of(layout, Floor.of(layout), survey.open, max_pieces, 1).plan
-  find_lift(layout, survey, unlifted, max_lifted, max_pieces, effort)
+  unlifted = advice_for(layout, max_pieces, 1).plan
+  find_lift(layout, Survey.of(layout.ends()), unlifted, max_lifted, max_pieces, effort)
 }
 
 // The suggestion's lines without their comments, from a search that has to finish.
@@ -115,8 +114,8 @@ test "a search that runs out of effort has tried all that it says, and loses not
   expect lifted_in(layout, 3, 8, 0).complete_up_to == 0
 }
 
-// The ticket's order: the most open ends joined, the fewest new ones, the fewest pieces lifted, the
-// fewest laid, and the lowest numbers. Lower is better.
+// How README.md ranks suggestions: the most open ends joined, the fewest new ones, the fewest
+// pieces lifted, the fewest laid, and the lowest numbers. Lower is better.
 type Rank = (Int, Int, Int, Int, List<Int>)
 
 // `rest` is the layout once the numbered pieces are lifted. It's none if a bare end is left open.
@@ -268,7 +267,7 @@ fn expect_no_needless_lift(seed: u64, effort: Size) -> Bool {
 
   layout = reader.parse(model.file)
   survey = Survey.of(layout.ends())
-  unlifted = Advice.of(layout, Floor.of(layout), survey.open, Int(seed % 2), 1).plan
+  unlifted = advice_for(layout, Int(seed % 2), 1).plan
   Lifted { plan, complete_up_to } = find_lift(layout, survey, unlifted, 2, 4, effort)
   numbers = plan.lifted.map(position => position + 1)
   expect put_back_by(layout, numbers, plan.bridges) == []

@@ -1,11 +1,10 @@
-import ./floor { Floor }
+import ./advice { advice_for }
 import ./samples { wooden_layout }
 import ./survey { Survey, open_ends_of }
 
 fn picture_of(lines: Str) -> Text {
   layout = wooden_layout(lines)
-  open = open_ends_of(layout)
-  draw(layout, open, Advice.of(layout, Floor.of(layout), open, 4, 3))
+  draw(layout, open_ends_of(layout), advice_for(layout, 4, 3))
 }
 
 test "a closed layout has one panel and no rings" {
@@ -34,8 +33,7 @@ test "a piece that the file lifts isn't drawn, and the others keep their numbers
 fn lifted_picture_of(lines: Str) -> Text {
   layout = wooden_layout(lines)
   survey = Survey.of(layout.ends())
-  advice = Advice.of(layout, Floor.of(layout), survey.open, 4, 3).with_lifting(layout, survey, 1)
-  draw(layout, survey.open, advice)
+  draw(layout, survey.open, advice_for(layout, 4, 3).with_lifting(layout, survey, 1))
 }
 
 test "the suggestion's lifted pieces are faint in its panel, and in no other" {

@@ -1,4 +1,4 @@
-import ./floor { Floor }
+import ./advice { advice_for }
 import ./samples { wooden_layout }
 import ./survey { open_ends_of }
 
@@ -45,10 +45,6 @@ test "ends in the same place don't join if they're out of line or don't fit" {
   expect findings_in(pegs).contains("1b to 10b: in the same place, a peg doesn't fit a peg\n")
   teardrop = "piece R straight 202; lay R 6*E:left R"
   expect findings_in(teardrop).ends_with("1a to 8b: in the same place, 90° out of line\n")
-}
-
-fn advice_for(layout: Layout, max_pieces: Size = 8) -> Advice {
-  Advice.of(layout, Floor.of(layout), open_ends_of(layout), max_pieces, 2)
 }
 
 fn suggestions_for(lines: Str) -> Text {

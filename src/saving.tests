@@ -1,11 +1,8 @@
-import ./advice { Advice }
-import ./floor { Floor }
-import ./survey { open_ends_of }
+import ./advice { advice_for }
 
 fn saved(source: Str) -> Text {
   layout = reader.parse(source)
-  open = open_ends_of(layout)
-  layout_file(source, layout, Advice.of(layout, Floor.of(layout), open, 1, 1).plan)
+  layout_file(source, layout, advice_for(layout, 1, 1).plan)
 }
 
 const seven_curves = "piece E curve 202 left\nlay 7*E:left\n"

@@ -1,5 +1,4 @@
-import ./advice { Advice }
-import ./floor { Floor }
+import ./advice { advice_for }
 import ./samples { wooden_layout }
 import ./scene { laid_track }
 import ./survey { open_ends_of }
@@ -7,9 +6,8 @@ import ./geometry
 
 fn sketch_of(lines: Str) -> Text {
   layout = wooden_layout(lines)
-  open = open_ends_of(layout)
-  plan = Advice.of(layout, Floor.of(layout), open, 4, 1).plan
-  draw(laid_track(layout), Overlay.of(layout, open, plan.bridges))
+  plan = advice_for(layout, 4, 1).plan
+  draw(laid_track(layout), Overlay.of_plan(layout, open_ends_of(layout), plan))
 }
 
 test "laid track is dotted, suggested track is marked, and ends are labeled" {
