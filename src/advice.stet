@@ -54,7 +54,7 @@ pub fn Advice.of(
 
   var alternatives = List<Alternatives>()
   for _, bridges in found.bridges.group_by(bridge => (bridge.start, bridge.finish)) {
-    ranked = bridges.sorted_by(bridge => bridge.cost(layout.kinds))
+    ranked = bridges.sorted_by(bridge => bridge.tally(layout.kinds).rank())
     alternatives.push(Alternatives {
       best: ranked.first_items(min(max_ways, ranked.size)),
       count: ranked.size,

@@ -2,6 +2,7 @@
 import ./joints { End }
 import ./layout { PieceEnd }
 import ./pieces { Kind, Piece, Way }
+import ./tally { Tally }
 
 // However a bridge was found, it's followed piece by piece as it's made.
 pub data Bridge {
@@ -62,12 +63,12 @@ pub fn Bridge.switch_count(self, kinds: [Kind]) -> Size {
   @ways.count(way => kinds[way.kind].is_switch())
 }
 
-// The parts are the ends that are joined, as a negative number, the ends that switches leave open,
-// and the pieces. Lower is better.
-pub type Cost = (Int, Int, Int)
-
-pub fn Bridge.cost(self, kinds: [Kind]) -> Cost {
-  (-(2 + @also_joins.size), @switch_count(kinds) - @also_joins.size, @ways.size)
+pub fn Bridge.tally(self, kinds: [Kind]) -> Tally {
+  Tally {
+    ends_joined: 2 + @also_joins.size,
+    new_ends: @switch_count(kinds) - @also_joins.size,
+    pieces: @ways.size,
+  }
 }
 
 // The bridge goes from one open end to a later one, and each of its pieces is what it's counted as.

@@ -1,9 +1,10 @@
 // Chooses bridges that can all be built at once, from one box of spares.
 import ./allotment { Allotment, used }
-import ./bridge { Bridge, Cost, no_end_is_shared }
+import ./bridge { Bridge, no_end_is_shared }
 import ./floor { Footprint }
 import ./layout { Layout, PieceEnd }
 import ./survey { open_ends_of }
+import ./tally { Tally }
 
 // How many comparisons of bridges may go into improving on the first plan.
 const usual_effort = 20_000_000
@@ -25,10 +26,10 @@ pub spec fn Plan.keeps_to_spares(self, layout: Layout) -> Bool {
 }
 
 // A candidate, with what's worked out about it once.
-data Option { bridge: Bridge, cost: Cost, footprint: Footprint }
+data Option { bridge: Bridge, tally: Tally, footprint: Footprint }
 
 // The plan that's being tried. `chosen` has the index of each allotted bridge's option.
-type Draft { allotment: Allotment, chosen: List<Size> = [], cost: Cost = (0, 0, 0) }
+type Draft { allotment: Allotment, chosen: List<Size> = [], tally: Tally = Tally {} }
 
 // The most that some options could add to a plan: a bridge from each starting end, and the ends
 // that those bridges' switches join.
@@ -60,22 +61,15 @@ pub fn choose(
   // Bridges that join a third end are tried first, and may have used up the effort to no purpose.
   two_ended = candidates.filter(bridge => bridge.also_joins.is_empty())
   plain = backtrack(layout, two_ended, effort, must_join)
-  bridges = if plain.cost(layout) < plan.cost(layout) { plain.bridges } else { plan.bridges }
+  is_plain_better = tally_of(layout, plain.bridges).is_better_than(tally_of(layout, plan.bridges))
+  bridges = if is_plain_better { plain.bridges } else { plan.bridges }
   Plan { bridges, is_best: false, spent: plan.spent + plain.spent }
 }
 
-fn Plan.cost(self, layout: Layout) -> Cost {
-  var total: Cost = (0, 0, 0)
-  for bridge in @bridges { total = plus(total, bridge.cost(layout.kinds)) }
+fn tally_of(layout: Layout, bridges: [Bridge]) -> Tally {
+  var total = Tally {}
+  for bridge in bridges { total = total.plus(bridge.tally(layout.kinds)) }
   total
-}
-
-fn plus(first: Cost, second: Cost) -> Cost {
-  (first.0 + second.0, first.1 + second.1, first.2 + second.2)
-}
-
-fn minus(first: Cost, second: Cost) -> Cost {
-  (first.0 - second.0, first.1 - second.1, first.2 - second.2)
 }
 
 // The first descent is greedy, and always runs to the end.
@@ -92,24 +86,26 @@ fn backtrack(layout: Layout, candidates: [Bridge], effort: Size, must_join: [Pie
   })
 
   var draft = Draft { allotment: Allotment.new(layout.kinds) }
-  var best = List<Bridge>(), best_cost: Cost = (0, 0, 0), next = 0, spent = 0
+  var best = List<Bridge>(), best_tally = Tally {}, next = 0, spent = 0
   loop {
     // The best plan is only ever a copy of the allotment, which can't overdraw the spares.
     invariant every index, kind in layout.kinds { used(best, index) <= kind.spare }
     invariant draft.is_drawn_from(options) and no_end_is_shared(draft.allotment.bridges)
     invariant no_end_is_shared(best) and every bridge in best { candidates.has(bridge) }
 
-    hope = draft.least_cost_with(prospects[next], most_ends)
-    if next < options.size and hope < best_cost and draft.can_still_do(duties, next) {
+    hope = draft.best_case_with(prospects[next], most_ends)
+    if next < options.size
+        and hope.is_better_than(best_tally)
+        and draft.can_still_do(duties, next) {
       spent += 1 + draft.chosen.size
       draft.add_if_possible(options, next)
       next += 1
       continue
     }
 
-    if draft.cost < best_cost and must_join.all(end => draft.joins(end)) {
+    if draft.tally.is_better_than(best_tally) and must_join.all(end => draft.joins(end)) {
       best = draft.allotment.bridges
-      best_cost = draft.cost
+      best_tally = draft.tally
     }
 
     if draft.chosen.is_empty() or spent > effort { break }
@@ -119,17 +115,20 @@ fn backtrack(layout: Layout, candidates: [Bridge], effort: Size, must_join: [Pie
   Plan { bridges: best, is_best: draft.chosen.is_empty(), spent }
 }
 
-// Keeps the options for each starting end together, with the cheapest first.
+// Keeps the options for each starting end together, with the best first.
 fn options_for(layout: Layout, candidates: [Bridge]) -> List<Option> {
   claim every option in result { candidates.has(option.bridge) }
 
   var options = candidates.map(bridge => Option {
     bridge,
-    cost: bridge.cost(layout.kinds),
+    tally: bridge.tally(layout.kinds),
     footprint: Footprint.of_all(layout, bridge.pieces()),
   })
 
-  options.sort_by(option => (option.bridge.start.piece, option.bridge.start.index, option.cost))
+  options.sort_by(option => {
+    (option.bridge.start.piece, option.bridge.start.index, option.tally.rank())
+  })
+
   options
 }
 
@@ -152,11 +151,11 @@ fn prospects_from_each(options: [Option]) -> List<Prospect> {
 }
 
 // No plan that goes on from the draft can do better than this.
-fn Draft.least_cost_with(self, prospect: Prospect, most_ends: Int) -> Cost {
-  ends_left = most_ends + @cost.0
+fn Draft.best_case_with(self, prospect: Prospect, most_ends: Int) -> Tally {
+  ends_left = most_ends - @tally.ends_joined
   more_ends = min(2 * min(prospect.bridges, ends_left / 2) + prospect.branches, ends_left)
   fewest_bridges = max(more_ends - prospect.branches, 0) / 2
-  plus(@cost, (-more_ends, 0, fewest_bridges))
+  @tally.plus(Tally { ends_joined: more_ends, pieces: fewest_bridges })
 }
 
 fn Draft.joins(self, end: PieceEnd) -> Bool { @allotment.bridges.any(bridge => bridge.joins(end)) }
@@ -178,7 +177,7 @@ fn Draft.add_if_possible(edit self, options: [Option], index: Size) {
   if @chosen.any(other => options[other].conflicts_with(option)) { return }
   if not @allotment.try_add(option.bridge) { return }
   @chosen.push(index)
-  @cost = plus(@cost, option.cost)
+  @tally = @tally.plus(option.tally)
 }
 
 // Returns the index of the option that was removed.
@@ -189,7 +188,7 @@ fn Draft.remove_last(edit self, options: [Option]) -> Size {
 
   index = @chosen.pop() else panic("only a draft with bridges is backtracked")
   @allotment.remove_last()
-  @cost = minus(@cost, options[index].cost)
+  @tally = @tally.minus(options[index].tally)
   index
 }
 
