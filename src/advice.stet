@@ -17,6 +17,7 @@ pub data Advice {
   // Each bridge here is a suggestion on its own. Two of them may need the same spare.
   alternatives: List<Alternatives>,
   plan: Plan,
+  is_plan_best: Bool,  // the plan isn't just the best of those that there was time to try
   max_pieces: Int,
   complete_up_to: Int,
   lifting: Lifting? = none,
@@ -61,9 +62,11 @@ pub fn Advice.of(
     })
   }
 
+  chosen = choose(layout, found.bridges)
   Advice {
     alternatives,
-    plan: choose(layout, found.bridges),
+    plan: Plan { bridges: chosen.bridges },
+    is_plan_best: chosen.is_best,
     max_pieces,
     complete_up_to: found.complete_up_to,
   }
@@ -76,18 +79,18 @@ pub fn Advice.with_lifting(take self, layout: Layout, survey: Survey, max_lifted
 
   // The owner is given the plan that was found, and only told of lifts that were fully tried.
   claim if find_lift(layout, survey, @plan, max_lifted, @max_pieces) returns searched {
-    result.plan.lifted == searched.plan.lifted
-      and result.plan.bridges == searched.plan.bridges
+    result.plan == searched.plan
       and result.lifting is some(lifting)
       and lifting.complete_up_to == searched.complete_up_to
   }
 
   lifted = find_lift(layout, survey, @plan, max_lifted, @max_pieces)
   is_complete = lifted.complete_up_to == max_lifted
-  is_best = @plan.is_best and (is_complete or lifted.plan == @plan)
+  is_plan_best = @is_plan_best and (is_complete or lifted.plan == @plan)
   Advice {
     ..self,
-    plan: Plan { ..lifted.plan, is_best },
+    plan: lifted.plan,
+    is_plan_best,
     lifting: Lifting { max_lifted, complete_up_to: lifted.complete_up_to },
   }
 }

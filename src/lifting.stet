@@ -194,7 +194,7 @@ fn try_lift(
   bare = open.filter(end => not was_open.has(end))
   chosen = choose(rest, found.bridges, comparisons, must_join: bare)
   Attempt {
-    plan: Plan { ..chosen, lifted },
+    plan: Plan { lifted, bridges: chosen.bridges },
     is_complete: chosen.is_best and found.complete_up_to == max_pieces,
     spent: spent + price_of_comparing_bridges * chosen.spent,
   }
@@ -237,7 +237,7 @@ fn without_putting_back(layout: Layout, runs: Runs, take plan: Plan) -> Plan {
     if as_found_among(open, bridge) is some(named) { bridges.push(named) }
   }
 
-  Plan { ..choose(rest, bridges), lifted }
+  Plan { lifted, bridges: choose(rest, bridges).bridges }
 }
 
 // Takes the pieces that only go back off the start of the bridge, and out of those that are lifted.

@@ -66,16 +66,16 @@ fn panels_for(layout: Layout, open: [PieceEnd], advice: Advice) -> List<Panel> {
   }
 
   var panels: List<Panel> = [
-    Panel { caption: "As laid: {state}", overlay: Overlay.of(layout, open, []) },
+    Panel { caption: "As laid: {state}", overlay: Overlay.of_plan(layout, open, Plan {}) },
   ]
   plan = advice.plan
   if not plan.is_empty() { panels.push(panel_for("Suggestion", layout, open, plan)) }
 
   singles = advice.alternatives
     .flat_map(each => each.best)
-    .filter(bridge => plan.bridges != [bridge] or not plan.lifted.is_empty())
+    .filter(bridge => plan != Plan { bridges: [bridge] })
   for bridge in singles.first_items(max_single_bridges) {
-    panels.push(panel_for("One bridge", layout, open, Plan { bridges: [bridge], is_best: false }))
+    panels.push(panel_for("One bridge", layout, open, Plan { bridges: [bridge] }))
   }
 
   if singles.size > max_single_bridges {

@@ -9,11 +9,17 @@ import ./tally { Tally }
 // How many comparisons of bridges may go into improving on the first plan.
 const usual_effort = 20_000_000
 
+// What to build. By default, it's nothing.
 pub data Plan {
   lifted: List<Size> = [],  // the positions of the pieces to lift first, in rising order
+  bridges: List<Bridge> = [],
+}
+
+// The bridges that were chosen, and how the choosing went.
+pub data Choice {
   bridges: List<Bridge>,
-  is_best: Bool,   // no other choice among the candidates is better
-  spent: Int = 0,  // the effort that went into choosing it
+  is_best: Bool,  // no other choice among the candidates is better
+  spent: Int,     // the effort that went into it
 }
 
 pub fn Plan.is_empty(self) -> Bool { @lifted.is_empty() and @bridges.is_empty() }
@@ -44,26 +50,26 @@ spec fn Draft.is_drawn_from(self, options: [Option]) -> Bool {
   }
 }
 
-// The plan joins all of the ends in `must_join`, or else it has no bridges.
+// The choice joins all of the ends in `must_join`, or else it has no bridges.
 pub fn choose(
   layout: Layout,
   candidates: [Bridge],
   effort: Size = usual_effort,
   must_join: [PieceEnd] = [],
-) -> Plan {
+) -> Choice {
   claim every index, kind in layout.kinds { used(result.bridges, index) <= kind.spare }
   claim every bridge in result.bridges { candidates.has(bridge) }
   claim no_end_is_shared(result.bridges)
 
-  plan = backtrack(layout, candidates, effort, must_join)
-  if plan.is_best or candidates.all(bridge => bridge.also_joins.is_empty()) { return plan }
+  mixed = backtrack(layout, candidates, effort, must_join)
+  if mixed.is_best or candidates.all(bridge => bridge.also_joins.is_empty()) { return mixed }
 
   // Bridges that join a third end are tried first, and may have used up the effort to no purpose.
   two_ended = candidates.filter(bridge => bridge.also_joins.is_empty())
   plain = backtrack(layout, two_ended, effort, must_join)
-  is_plain_better = tally_of(layout, plain.bridges).is_better_than(tally_of(layout, plan.bridges))
-  bridges = if is_plain_better { plain.bridges } else { plan.bridges }
-  Plan { bridges, is_best: false, spent: plan.spent + plain.spent }
+  is_plain_better = tally_of(layout, plain.bridges).is_better_than(tally_of(layout, mixed.bridges))
+  bridges = if is_plain_better { plain.bridges } else { mixed.bridges }
+  Choice { bridges, is_best: false, spent: mixed.spent + plain.spent }
 }
 
 fn tally_of(layout: Layout, bridges: [Bridge]) -> Tally {
@@ -73,7 +79,7 @@ fn tally_of(layout: Layout, bridges: [Bridge]) -> Tally {
 }
 
 // The first descent is greedy, and always runs to the end.
-fn backtrack(layout: Layout, candidates: [Bridge], effort: Size, must_join: [PieceEnd]) -> Plan {
+fn backtrack(layout: Layout, candidates: [Bridge], effort: Size, must_join: [PieceEnd]) -> Choice {
   claim every index, kind in layout.kinds { used(result.bridges, index) <= kind.spare }
   claim every bridge in result.bridges { candidates.has(bridge) }
   claim no_end_is_shared(result.bridges)
@@ -112,7 +118,7 @@ fn backtrack(layout: Layout, candidates: [Bridge], effort: Size, must_join: [Pie
     next = draft.remove_last(options) + 1
   }
 
-  Plan { bridges: best, is_best: draft.chosen.is_empty(), spent }
+  Choice { bridges: best, is_best: draft.chosen.is_empty(), spent }
 }
 
 // Keeps the options for each starting end together, with the best first.

@@ -9,30 +9,35 @@ fn candidates_for(layout: Layout, max_pieces: Int = 4) -> List<Bridge> {
   find_bridges(layout, Floor.of(layout), open_ends_of(layout), max_pieces).bridges
 }
 
-fn plan_in(lines: Str, effort: Size = usual_effort) -> (List<Text>, Bool) {
+fn built_from(layout: Layout, choice: Choice) -> Layout {
+  Plan { bridges: choice.bridges }.applied_to(layout)
+}
+
+fn choice_in(lines: Str, effort: Size = usual_effort) -> (List<Text>, Bool) {
   layout = wooden_layout(lines)
-  plan = choose(layout, candidates_for(layout), effort)
-  names = plan.bridges.map(bridge => bridge.ways.map(way => layout.kinds[way.kind].name).join(" "))
-  (names, plan.is_best)
+  choice = choose(layout, candidates_for(layout), effort)
+  names =
+    choice.bridges.map(bridge => bridge.ways.map(way => layout.kinds[way.kind].name).join(" "))
+  (names, choice.is_best)
 }
 
 test "two gaps don't share one spare" {
   two_gaps = "lay 4*E:left; skip D; lay 4*E:left"
-  expect plan_in("{two_gaps}; spare D") == (["D"], true)
-  expect plan_in("{two_gaps}; spare D 2*A1") == (["D", "A1 A1"], true)
-  expect plan_in(two_gaps) == ([], true)
+  expect choice_in("{two_gaps}; spare D") == (["D"], true)
+  expect choice_in("{two_gaps}; spare D 2*A1") == (["D", "A1 A1"], true)
+  expect choice_in(two_gaps) == ([], true)
 }
 
 test "the first gap gives up a piece that only the second can use" {
   lines = "lay A; skip D; lay A; skip A1; lay A; piece T straight 72; spare 2*A1 3*T"
-  expect plan_in(lines) == (["T T T", "A1"], true)
-  expect plan_in(lines, 0) == (["A1 A1"], false)
+  expect choice_in(lines) == (["T T T", "A1"], true)
+  expect choice_in(lines, 0) == (["A1 A1"], false)
 }
 
 test "a switch is only used where plain pieces won't do" {
   gap = "lay A; skip A; lay A; piece T straight 72"
-  expect plan_in("{gap}; spare L 2*T").0 == ["T T"]
-  expect plan_in("{gap}; spare L T").0 == ["L"]
+  expect choice_in("{gap}; spare L 2*T").0 == ["T T"]
+  expect choice_in("{gap}; spare L T").0 == ["L"]
 }
 
 test "ten holes are all filled, though a switch could join three of their ends" {
@@ -48,12 +53,12 @@ test "ten holes are all filled, though a switch could join three of their ends" 
     """)
   candidates = candidates_for(layout, 8)
   expect candidates.any(bridge => not bridge.also_joins.is_empty())
-  expect open_ends_of(choose(layout, candidates).applied_to(layout)).is_empty()
+  expect open_ends_of(built_from(layout, choose(layout, candidates))).is_empty()
 }
 
 test "two bridges don't cross" {
   eight = "piece R straight 404; skip R; lay 6*E:left; skip R; lay 6*E:right; spare 2*R"
-  expect candidates_for(wooden_layout(eight)).size == 2 and plan_in(eight).0 == ["R"]
+  expect candidates_for(wooden_layout(eight)).size == 2 and choice_in(eight).0 == ["R"]
 }
 
 // The fewest pieces that fill the most holes, by trying every way to fill each.
@@ -85,12 +90,12 @@ test "fills the most holes with the fewest pieces" (
 ) {
   track = holes.map(hole => "; skip {hole}*A2; lay A").join("")
   layout = wooden_layout("lay A{track}; spare {long}*D {medium}*A1 {short}*A2")
-  plan = choose(layout, candidates_for(layout))
-  built = plan.applied_to(layout)
-  expect plan.is_best
-  expect (-plan.bridges.size, built.pieces.size - layout.pieces.size)
+  choice = choose(layout, candidates_for(layout))
+  built = built_from(layout, choice)
+  expect choice.is_best
+  expect (-choice.bridges.size, built.pieces.size - layout.pieces.size)
     == best_filling(holes, long, medium, short)
-  expect open_ends_of(built).size == 2 + 2 * (holes.size - plan.bridges.size)
+  expect open_ends_of(built).size == 2 + 2 * (holes.size - choice.bridges.size)
 }
 
 // The most ends joined, then the fewest new open ends, then the fewest pieces. Lower is better.
@@ -138,9 +143,9 @@ fn best_of_every_choice(
 test "with curves and switches too, no choice of bridges beats the plan" (seed: u64) {
   layout = reader.parse(model_with_holes(seed).file)
   candidates = candidates_for(layout)
-  plan = choose(layout, candidates)
-  expect plan.is_best
-  expect score_of(layout, plan.bridges) == best_of_every_choice(layout, [], candidates)
+  choice = choose(layout, candidates)
+  expect choice.is_best
+  expect score_of(layout, choice.bridges) == best_of_every_choice(layout, [], candidates)
 }
 
 test "a plan joins the ends that it must, even if another would lay fewer pieces" {
@@ -162,9 +167,9 @@ test "no choice of bridges that joins the ends that it must beats the plan" (see
     if rng.chance(0.3) { must_join.push(end) }
   }
 
-  plan = choose(layout, candidates, must_join: must_join)
-  expect plan.is_best and (plan.bridges.is_empty() or joins_all(plan.bridges, must_join))
-  expect score_of(layout, plan.bridges) == best_of_every_choice(layout, [], candidates, must_join)
+  choice = choose(layout, candidates, must_join: must_join)
+  expect choice.is_best and (choice.bridges.is_empty() or joins_all(choice.bridges, must_join))
+  expect score_of(layout, choice.bridges) == best_of_every_choice(layout, [], candidates, must_join)
 }
 
 table Word | text: Str | backward: Str {
@@ -194,7 +199,7 @@ test "a run of pieces with a switch in it is put back" (before: Arm, after: Arm,
   expect open_ends_of(whole).size == 3
 
   layout = wooden_layout(lines)
-  built = choose(layout, candidates_for(layout, 5)).applied_to(layout)
+  built = built_from(layout, choose(layout, candidates_for(layout, 5)))
   expect open_ends_of(built).size <= 3
 }
 
@@ -209,6 +214,6 @@ test "choosing is quick, however long and thin the pieces are" {
     {ring} spare 6*S 8*Q 8*R
     """)
   candidates = candidates_for(layout, 7)
-  plan = choose(Layout { ..layout, width: each(5_000, 40_000) }, candidates, 500_000)
-  expect not plan.is_best and plan.bridges.size >= 3
+  choice = choose(Layout { ..layout, width: each(5_000, 40_000) }, candidates, 500_000)
+  expect not choice.is_best and choice.bridges.size >= 3
 }

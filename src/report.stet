@@ -49,7 +49,7 @@ pub fn suggestions(layout: Layout, advice: Advice) -> Text {
 
   lines = advice.alternatives.flat_map(each => alternative_lines(layout, each))
   text += section("Bridges, if you build just one", lines)
-  if not advice.plan.is_empty() { text += plan_text(layout, advice.plan) }
+  if not advice.plan.is_empty() { text += plan_text(layout, advice.plan, advice.is_plan_best) }
   if advice.lifting is some(lifting) { text += lifting_text(layout, advice.plan, lifting) }
   text
 }
@@ -120,8 +120,8 @@ fn lift_line(layout: Layout, lifted: [Size]) -> Text {
 }
 
 // What's left open is found by surveying the layout afresh, with the plan's pieces in it.
-fn plan_text(layout: Layout, plan: Plan) -> Text {
-  title = if plan.is_best {
+fn plan_text(layout: Layout, plan: Plan, is_best: Bool) -> Text {
+  title = if is_best {
     "Suggestion"
   } else {
     "Suggestion (the best of those there was time to try)"

@@ -123,15 +123,15 @@ test "a search that was cut short doesn't claim more than it tried" {
 test "a choice that was cut short isn't called the best" {
   layout = wooden_layout("lay 4*E:left D 4*E:left; spare D")
   var advice = advice_for(layout)
-  advice.plan.is_best = false
+  advice.is_plan_best = false
   expect suggestions(layout, advice)
     .contains("\nSuggestion (the best of those there was time to try):\n  from 1a lay D")
 }
 
 test "a plan that lifts pieces lists them first, and counts them as spare" {
   layout = wooden_layout("lay E:left 2*A 4*E:left; spare D")
-  plan = Plan { lifted: [0, 1, 6], bridges: [], is_best: true }
-  expect plan_text(layout, plan).starts_with("""
+  plan = Plan { lifted: [0, 1, 6] }
+  expect plan_text(layout, plan, is_best: true).starts_with("""
 
     Suggestion:
       lift 1 2 7  # A 2*E

@@ -32,7 +32,7 @@ pub fn laid_track(layout: Layout) -> List<Stretch> {
 }
 
 // `open` is what's open before the bridges are built.
-pub fn Overlay.of(layout: Layout, open: [PieceEnd], bridges: [Bridge]) -> Overlay {
+fn Overlay.of_bridges(layout: Layout, open: [PieceEnd], bridges: [Bridge]) -> Overlay {
   pieces = bridges.flat_map(bridge => bridge.pieces())
   var ends = copy open
   for offset, piece in pieces {
@@ -49,9 +49,9 @@ pub fn Overlay.of(layout: Layout, open: [PieceEnd], bridges: [Bridge]) -> Overla
 
 // `open` is what's open before anything is lifted.
 pub fn Overlay.of_plan(layout: Layout, open: [PieceEnd], plan: Plan) -> Overlay {
-  if plan.lifted.is_empty() { return Overlay.of(layout, open, plan.bridges) }
+  if plan.lifted.is_empty() { return Overlay.of_bridges(layout, open, plan.bridges) }
   rest = layout.after_lifting(plan.lifted)
-  overlay = Overlay.of(rest, open_ends_of(rest), plan.bridges)
+  overlay = Overlay.of_bridges(rest, open_ends_of(rest), plan.bridges)
   Overlay { ..overlay, lifted: plan.lifted }
 }
 
