@@ -1,9 +1,10 @@
 // What the owner is told about bridging the gaps.
 import ./bridge { Bridge, is_within_spares, no_end_is_shared }
+import ./choosing { choose }
 import ./floor { Floor }
 import ./layout { Layout, PieceEnd }
 import ./lifting { find_lift }
-import ./plan { Plan, choose }
+import ./plan { Plan }
 import ./search { find_bridges }
 import ./survey { Survey }
 

@@ -1,10 +1,11 @@
 // Looks for a better plan that first lifts some track. It tries every lift of one piece, then of
 // two, and so on, and bridges what each leaves open just as it would any other layout.
 import ./bridge { Bridge, no_end_is_shared }
+import ./choosing { choose }
 import ./floor { Floor }
 import ./layout { Layout, PieceEnd }
 import ./pieces { Kind }
-import ./plan { Plan, choose }
+import ./plan { Plan }
 import ./runs { Lift, Runs }
 import ./search { Prices, find_bridges }
 import ./survey { Survey, open_ends_of }

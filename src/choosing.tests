@@ -1,9 +1,11 @@
 import random
 import ./floor { Floor }
 import ./model { model_with_holes }
+import ./plan { Plan }
 import ./reader
 import ./samples { wooden_layout }
 import ./search { find_bridges }
+import ./survey { open_ends_of }
 
 fn candidates_for(layout: Layout, max_pieces: Int = 4) -> List<Bridge> {
   find_bridges(layout, Floor.of(layout), open_ends_of(layout), max_pieces).bridges
