@@ -12,7 +12,7 @@ import ./survey { Survey }
 pub data Alternatives { best: List<Bridge>, count: Size }
 
 // How many pieces the plan was allowed to lift, and how many were fully tried.
-pub data Lifting { max_lifted: Int, complete_up_to: Int }
+pub data LiftProgress { max_lifted: Int, complete_up_to: Int }
 
 pub data Advice {
   // Each bridge here is a suggestion on its own. Two of them may need the same spare.
@@ -21,7 +21,7 @@ pub data Advice {
   is_plan_best: Bool,  // the plan isn't just the best of those that there was time to try
   max_pieces: Int,
   complete_up_to: Int,
-  lifting: Lifting? = none,
+  lifting: LiftProgress? = none,
 }
 
 // The owner has the pieces for any one of the alternatives, and for all of the plan at once.
@@ -85,13 +85,13 @@ pub fn Advice.with_lifting(take self, layout: Layout, survey: Survey, max_lifted
       and lifting.complete_up_to == searched.complete_up_to
   }
 
-  lifted = find_lift(layout, survey, @plan, max_lifted, @max_pieces)
-  is_complete = lifted.complete_up_to == max_lifted
-  is_plan_best = @is_plan_best and (is_complete or lifted.plan == @plan)
+  best = find_lift(layout, survey, @plan, max_lifted, @max_pieces)
+  is_complete = best.complete_up_to == max_lifted
+  is_plan_best = @is_plan_best and (is_complete or best.plan == @plan)
   Advice {
     ..self,
-    plan: lifted.plan,
+    plan: best.plan,
     is_plan_best,
-    lifting: Lifting { max_lifted, complete_up_to: lifted.complete_up_to },
+    lifting: LiftProgress { max_lifted, complete_up_to: best.complete_up_to },
   }
 }

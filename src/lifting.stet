@@ -6,7 +6,7 @@ import ./floor { Floor }
 import ./layout { Layout, PieceEnd }
 import ./pieces { Kind }
 import ./plan { Plan }
-import ./runs { Lift, Runs }
+import ./runs { PiecesToLift, Runs }
 import ./search { Prices, find_bridges }
 import ./survey { Survey, open_ends_of }
 
@@ -16,7 +16,8 @@ pub const usual_effort = 100_000_000
 const price_of_surveying = 40  // for each piece, and each kind
 const price_of_comparing_bridges = 4
 
-pub data Lifted {
+// The best plan that was found, which may lift nothing.
+pub data BestLift {
   plan: Plan,
   // No lift of this many pieces or fewer does better. It's less than was asked for if the effort
   // ran out.
@@ -77,7 +78,7 @@ pub fn find_lift(
   max_lifted: Int,
   max_pieces: Int,
   effort: Size = usual_effort,
-) -> Lifted {
+) -> BestLift {
   claim result.plan == unlifted or is_allowed(layout, result.plan, max_lifted, max_pieces)
 
   // Even where pieces stay down, each bridge runs between ends that are open after the lift.
@@ -108,8 +109,8 @@ pub fn find_lift(
   var best = copy unlifted, best_score = copy unlifted_score, left = Int(effort)
 
   // The lifts that have been tried but not grown, with the smallest first.
-  var tried = Deque<Lift>()
-  tried.push_back(Lift {})
+  var tried = Deque<PiecesToLift>()
+  tried.push_back(PiecesToLift {})
   while tried.pop_front() is some(smaller) {
     invariant if unlifted.lifted.is_empty() and best.open_ends(layout) returns ends {
       best == unlifted or is_better(survey.open, ends, otherwise_open)
@@ -120,7 +121,7 @@ pub fn find_lift(
     if best.lifted.size <= done and best_score.is_unbeatable(layout, open.size) { break }
 
     for lift in runs.grow(smaller) {
-      if left <= 0 { return Lifted { plan: best, complete_up_to: done } }
+      if left <= 0 { return BestLift { plan: best, complete_up_to: done } }
       attempt = try_lift(layout, open, lift.pieces.sorted(), max_pieces, left)
       left -= attempt.spent
       plan = without_putting_back(layout, runs, attempt.plan)
@@ -136,12 +137,12 @@ pub fn find_lift(
         best_score = score
       }
 
-      if not attempt.is_complete { return Lifted { plan: best, complete_up_to: done } }
+      if not attempt.is_complete { return BestLift { plan: best, complete_up_to: done } }
       tried.push_back(lift)
     }
   }
 
-  Lifted { plan: best, complete_up_to: max_lifted }
+  BestLift { plan: best, complete_up_to: max_lifted }
 }
 
 fn joins_what_it_names(plan: Plan, after: [PieceEnd]) -> Bool {

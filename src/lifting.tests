@@ -9,12 +9,12 @@ import ./reader
 import ./report { plan_lines }
 import ./samples { wooden_layout }
 
-fn lifted_in(
+fn best_lift_in(
   layout: Layout,
   max_lifted: Int,
   max_pieces: Int,
   effort: Size = usual_effort,
-) -> Lifted {
+) -> BestLift {
   unlifted = advice_for(layout, max_pieces, 1).plan
   find_lift(layout, Survey.of(layout.ends()), unlifted, max_lifted, max_pieces, effort)
 }
@@ -22,9 +22,9 @@ fn lifted_in(
 // The suggestion's lines without their comments, from a search that has to finish.
 fn lines_for(lines: Str, max_lifted: Int, max_pieces: Int = 8) -> List<Text> {
   layout = wooden_layout(lines)
-  lifted = lifted_in(layout, max_lifted, max_pieces)
-  expect lifted.complete_up_to == max_lifted
-  plan_lines(layout, lifted.plan).map(line => copy line.cut('#').0.trim())
+  found = best_lift_in(layout, max_lifted, max_pieces)
+  expect found.complete_up_to == max_lifted
+  plan_lines(layout, found.plan).map(line => copy line.cut('#').0.trim())
 }
 
 const strained = "lay A 2*E:left A E:left D 3*E:left 2*A 2*E:left; spare D"
@@ -63,8 +63,8 @@ test "an end isn't laid bare if its bridge would join track that's stacked on it
 
 test "a loop with a siding is done once the loop closes" {
   layout = wooden_layout("lay A L:ab 4*E:left A 4*E:left; from 2c lay 20*A2")
-  lifted = lifted_in(layout, 20, 8, 20_000)
-  expect lifted.plan.lifted == [0] and lifted.complete_up_to == 20
+  found = best_lift_in(layout, 20, 8, 20_000)
+  expect found.plan.lifted == [0] and found.complete_up_to == 20
 }
 
 // The lines of the best plan that lifts the numbered pieces, less those that it would put back.
@@ -108,10 +108,10 @@ test "a search that runs out of effort has tried all that it says, and loses not
   effort: u16,
 ) {
   layout = wooden_layout("lay A1 4*E:left A; skip A1; lay 4*E:left A1; spare A A1")
-  cut = lifted_in(layout, 3, 8, effort / 16)
+  cut = best_lift_in(layout, 3, 8, effort / 16)
   if cut.complete_up_to >= 1 { expect cut.plan.lifted == [0] }
   expect cut.plan.open_ends(layout).size == if cut.plan.lifted.is_empty() { 2 } else { 0 }
-  expect lifted_in(layout, 3, 8, 0).complete_up_to == 0
+  expect best_lift_in(layout, 3, 8, 0).complete_up_to == 0
 }
 
 // How README.md ranks suggestions: the most open ends joined, the fewest new ones, the fewest
@@ -201,10 +201,10 @@ fn expect_best_lift(model: Model, max_lifted: Int) -> Int {
     }
   }
 
-  lifted = lifted_in(layout, max_lifted, 3)
-  numbers = lifted.plan.lifted.map(position => position + 1)
-  expect lifted.complete_up_to == max_lifted
-  expect rank_of(open, lifted_by_hand(model, numbers), numbers, lifted.plan.bridges) is some(rank)
+  found = best_lift_in(layout, max_lifted, 3)
+  numbers = found.plan.lifted.map(position => position + 1)
+  expect found.complete_up_to == max_lifted
+  expect rank_of(open, lifted_by_hand(model, numbers), numbers, found.plan.bridges) is some(rank)
     and ranks.min() is some(best)
     and (rank == best or (rank < best and lucky_ranks.has(rank)))
   numbers.size
@@ -268,7 +268,7 @@ fn expect_no_needless_lift(seed: u64, effort: Size) -> Bool {
   layout = reader.parse(model.file)
   survey = Survey.of(layout.ends())
   unlifted = advice_for(layout, Int(seed % 2), 1).plan
-  Lifted { plan, complete_up_to } = find_lift(layout, survey, unlifted, 2, 4, effort)
+  BestLift { plan, complete_up_to } = find_lift(layout, survey, unlifted, 2, 4, effort)
   numbers = plan.lifted.map(position => position + 1)
   expect put_back_by(layout, numbers, plan.bridges) == []
   expect numbers.is_empty() or model.liftable_sets(2).has(numbers)

@@ -1,5 +1,5 @@
 // The text that the command prints. Each section after the first begins with a blank line.
-import ./advice { Advice, Alternatives, Lifting }
+import ./advice { Advice, Alternatives, LiftProgress }
 import ./bridge { Bridge }
 import ./geometry { turned }
 import ./layout { Layout, PieceEnd }
@@ -54,7 +54,7 @@ pub fn suggestions(layout: Layout, advice: Advice) -> Text {
   text
 }
 
-fn lifting_text(layout: Layout, plan: Plan, lifting: Lifting) -> Text {
+fn lifting_text(layout: Layout, plan: Plan, lifting: LiftProgress) -> Text {
   tried = piece_count(lifting.complete_up_to)
   var text = ""
   if lifting.complete_up_to < lifting.max_lifted {

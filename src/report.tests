@@ -145,7 +145,7 @@ test "a plan that lifts pieces lists them first, and counts them as spare" {
 
 test "lifting that was cut short doesn't claim more than it tried" {
   layout = wooden_layout("lay A")
-  lifting = Lifting { max_lifted: 5, complete_up_to: 1 }
+  lifting = LiftProgress { max_lifted: 5, complete_up_to: 1 }
   expect suggestions(layout, Advice { ..advice_for(layout), lifting }) == """
 
     The spares make no bridge of up to 8 pieces.
@@ -159,7 +159,7 @@ test "lifting that was cut short doesn't claim more than it tried" {
 
 test "searches that finished nothing give no verdict" {
   layout = wooden_layout("lay A")
-  lifting = Lifting { max_lifted: 1, complete_up_to: 0 }
+  lifting = LiftProgress { max_lifted: 1, complete_up_to: 0 }
   expect suggestions(layout, Advice { ..advice_for(layout), complete_up_to: 0, lifting }) == """
 
     There were too many ways to try, so the search stopped at bridges of 0 pieces.
@@ -172,7 +172,7 @@ test "searches that finished nothing give no verdict" {
 test "each search gives a verdict just if it finished something, wherever it stops" {
   layout = wooden_layout(each("lay A", "lay 4*E:left D 4*E:left; spare D"))
   (bridged, lifted) = (each(0..=3), each(0..=3))
-  lifting = Lifting { max_lifted: 3, complete_up_to: lifted }
+  lifting = LiftProgress { max_lifted: 3, complete_up_to: lifted }
   advice = Advice { ..advice_for(layout, 3), complete_up_to: bridged, lifting }
   text = suggestions(layout, advice)
   has_failed = advice.plan.is_empty()

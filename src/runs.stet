@@ -11,7 +11,7 @@ pub type Runs {
 }
 
 // Some runs, in the order of the open ends that they start at. By default there are none.
-pub data Lift {
+pub data PiecesToLift {
   pieces: List<Size> = [],
   last_bare: PieceEnd? = none,  // where the last run stops
   next_open: Size = 0,          // the index of the first open end after the last run's
@@ -31,10 +31,10 @@ pub fn Runs.of(layout: Layout, survey: Survey) -> Runs {
 
 // The lifts that take one more piece, in the last run or in a new one after it. Growing the empty
 // lift again and again reaches each lift just once.
-pub fn Runs.grow(self, lift: Lift) -> List<Lift> {
+pub fn Runs.grow(self, lift: PiecesToLift) -> List<PiecesToLift> {
   claim every each in result { each.pieces.size == lift.pieces.size + 1 }
 
-  var grown = List<Lift>()
+  var grown = List<PiecesToLift>()
   if lift.last_bare is some(end) and @lift_from(end, lift, lift.next_open) is some(longer) {
     grown.push(longer)
   }
@@ -46,12 +46,12 @@ pub fn Runs.grow(self, lift: Lift) -> List<Lift> {
   grown
 }
 
-fn Runs.lift_from(self, end: PieceEnd, lift: Lift, next_open: Size) -> Lift? {
+fn Runs.lift_from(self, end: PieceEnd, lift: PiecesToLift, next_open: Size) -> PiecesToLift? {
   bare = try @beyond.get((end.piece, end.index))
 
   // Runs from the two ends of one stretch have to leave a piece between them.
   if lift.pieces.has(bare.piece) { return none }
-  Lift { pieces: lift.pieces + [end.piece], last_bare: bare, next_open }
+  PiecesToLift { pieces: lift.pieces + [end.piece], last_bare: bare, next_open }
 }
 
 // If laying this way at a bare end only puts a lifted piece's kind back where that piece lay, this

@@ -6,7 +6,7 @@ import ./samples { wooden_layout }
 // The pieces' numbers for each lift of up to this many, in order.
 fn lifts_in(layout: Layout, max_pieces: Int) -> List<List<Int>> {
   runs = Runs.of(layout, Survey.of(layout.ends()))
-  var all = List<Lift>(), last: List<Lift> = [Lift {}]
+  var all = List<PiecesToLift>(), last: List<PiecesToLift> = [PiecesToLift {}]
   for _ in 0..max_pieces {
     last = last.flat_map(lift => runs.grow(lift))
     all.extend(last)
