@@ -86,6 +86,11 @@ pub spec fn Bridge.is_cut_from(self, whole: Bridge, kinds: [Kind]) -> Bool {
     }
 }
 
+// Each bridge runs between two of these ends.
+pub spec fn run_between(bridges: [Bridge], open: [PieceEnd]) -> Bool {
+  every bridge in bridges { open.has(bridge.start) and open.has(bridge.finish) }
+}
+
 // No end is counted for two bridges, whether they start there, finish there or join it on the way.
 pub spec fn no_end_is_shared(bridges: [Bridge]) -> Bool {
   every i in 0..bridges.size {

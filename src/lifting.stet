@@ -1,20 +1,13 @@
 // Looks for a better plan that first lifts some track. It tries every lift of one piece, then of
 // two, and so on, and bridges what each leaves open just as it would any other layout.
-import ./bridge { Bridge, no_end_is_shared }
+import ./bridge { Bridge, no_end_is_shared, run_between }
 import ./choosing { choose }
-import ./floor { Floor }
 import ./layout { Layout, PieceEnd }
+import ./lifting/attempt { are_buildable, try_lift, usual_effort }
 import ./pieces { Kind }
 import ./plan { Plan }
-import ./runs { PiecesToLift, Runs }
-import ./search { Prices, find_bridges }
+import ./lifting/runs { PiecesToLift, Runs }
 import ./survey { Survey, open_ends_of }
-
-// One limit covers all of the lifts, and keeps them to seconds. Its unit is about the time that it
-// takes to look at the floor under one of a footprint's discs, and these prices are in that unit.
-pub const usual_effort = 100_000_000
-const price_of_surveying = 40  // for each piece, and each kind
-const price_of_comparing_bridges = 4
 
 // The best plan that was found, which may lift nothing.
 pub data BestLift {
@@ -35,27 +28,12 @@ data Score {
 
 Score is Ordered
 
-// The best plan with one lift. It may leave a break, if there's no plan that doesn't.
-data Attempt { plan: Plan, is_complete: Bool, spent: Int }
-
 // The plan can be built within the owner's limits.
 spec fn is_allowed(layout: Layout, plan: Plan, max_lifted: Int, max_pieces: Int) -> Bool {
   plan.lifted.size <= max_lifted
     and plan.keeps_to_spares(layout)
     and no_end_is_shared(plan.bridges)
     and are_buildable(layout, plan.bridges, max_pieces)
-}
-
-// Each bridge runs between two of these ends.
-spec fn run_between(bridges: [Bridge], open: [PieceEnd]) -> Bool {
-  every bridge in bridges { open.has(bridge.start) and open.has(bridge.finish) }
-}
-
-// No bridge is too long, and each of its pieces is what it's counted as.
-spec fn are_buildable(layout: Layout, bridges: [Bridge], max_pieces: Int) -> Bool {
-  every bridge in bridges {
-    bridge.ways.size <= max_pieces and every way in bridge.ways { way.is_real(layout.kinds) }
-  }
 }
 
 // Each end that's open afterwards was open before, or is on a piece that has been added.
@@ -121,9 +99,8 @@ pub fn find_lift(
     if best.lifted.size <= done and best_score.is_unbeatable(layout, open.size) { break }
 
     for lift in runs.grow(smaller) {
-      if left <= 0 { return BestLift { plan: best, complete_up_to: done } }
-      attempt = try_lift(layout, open, lift.pieces.sorted(), max_pieces, left)
-      left -= attempt.spent
+      attempt = try_lift(layout, open, lift.pieces.sorted(), max_pieces, edit left)
+        else return BestLift { plan: best, complete_up_to: done }
       plan = without_putting_back(layout, runs, attempt.plan)
 
       // A plan is judged by surveying afresh, and not by what its bridges are meant to join.
@@ -168,38 +145,6 @@ fn Score.is_unbeatable(self, layout: Layout, open_count: Size) -> Bool {
   has_switch = layout.kinds.any(kind => kind.is_switch() and kind.spare > 0)
   fewest_open = if has_switch and open_count >= 3 { 0 } else { open_count % 2 }
   @still_open <= fewest_open and @branches == 0
-}
-
-fn try_lift(
-  layout: Layout,
-  was_open: Set<PieceEnd>,
-  lifted: [Size],
-  max_pieces: Int,
-  effort: Size,
-) -> Attempt {
-  claim result.plan.lifted == lifted and result.plan.keeps_to_spares(layout)
-  claim no_end_is_shared(result.plan.bridges)
-  claim are_buildable(layout, result.plan.bridges, max_pieces)
-  claim if layout.after_lifting(lifted) returns staying and open_ends_of(staying) returns ends {
-    run_between(result.plan.bridges, ends)
-  }
-
-  rest = layout.after_lifting(lifted)
-  open = open_ends_of(rest)
-  floor = Floor.of(rest)
-  prices = search_prices(rest, max_pieces)
-  found = find_bridges(rest, floor, open, max_pieces, effort, prices)
-
-  surveyed = rest.pieces.size + rest.kinds.size
-  spent = price_of_surveying * surveyed + floor.disc_count() + prices.bridge + found.spent
-  comparisons = max(effort - spent, 0) / price_of_comparing_bridges
-  bare = open.filter(end => not was_open.has(end))
-  chosen = choose(rest, found.bridges, comparisons, must_join: bare)
-  Attempt {
-    plan: Plan { lifted, bridges: chosen.bridges },
-    is_complete: chosen.is_best and found.complete_up_to == max_pieces,
-    spent: spent + price_of_comparing_bridges * chosen.spent,
-  }
 }
 
 spec fn are_cut_from(bridges: [Bridge], wholes: [Bridge], kinds: [Kind]) -> Bool {
@@ -268,10 +213,4 @@ fn as_found_among(open: [PieceEnd], bridge: Bridge) -> Bridge? {
   finish = try open.find_last_where(end => end.end == bridge.finish.end)
   named = Bridge { ..bridge, start: open[start], finish: open[finish] }
   if start < finish { named } else { named.reversed() }
-}
-
-// Longer bridges and more kinds make the search's steps slower.
-fn search_prices(layout: Layout, max_pieces: Int) -> Prices {
-  longest = min(max_pieces, layout.kinds.sum(kind => kind.spare))
-  Prices { step: 2 + longest / 16, bridge: 8 + longest + layout.kinds.size, disc: 1 }
 }

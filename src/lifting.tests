@@ -1,13 +1,14 @@
 import ./advice { advice_for }
 import ./allotment { Allotment }
 import ./bridge { Bridge }
-import ./floor { Footprint }
+import ./floor { Floor, Footprint }
 import ./joints { End }
 import ./model { Model, model_with_holes, model_with_stacked_ends, model_with_strays }
 import ./pieces { Piece }
 import ./reader
 import ./report { plan_lines }
 import ./samples { wooden_layout }
+import ./search { find_bridges }
 
 fn best_lift_in(
   layout: Layout,
@@ -72,7 +73,9 @@ fn lines_left_by(lines: Str, numbers: [Int]) -> List<Text> {
   layout = wooden_layout(lines)
   survey = Survey.of(layout.ends())
   lifted = numbers.map(number => Size(number - 1))
-  plan = try_lift(layout, Set.of(survey.open), lifted, 8, usual_effort).plan
+  var effort = usual_effort
+  plan =
+    try_lift(layout, Set.of(survey.open), lifted, 8, edit effort)?.plan else panic("it has effort")
   expect not plan.bridges.is_empty()
   plan_lines(layout, without_putting_back(layout, Runs.of(layout, survey), plan))
 }

@@ -1,8 +1,8 @@
 // Lists the pieces that may be lifted together. They come up in runs. A run starts at an open end,
 // has no switch, and stops at a piece that stays, whose end it lays bare.
-import ./layout { Layout, PieceEnd }
-import ./pieces { EndIndex, Way }
-import ./survey { Survey }
+import ../layout { Layout, PieceEnd }
+import ../pieces { EndIndex, Way }
+import ../survey { Survey }
 
 pub type Runs {
   open: List<PieceEnd>,

@@ -1,7 +1,7 @@
 import random
-import ./model { model_with_holes }
-import ./reader
-import ./samples { wooden_layout }
+import ../model { model_with_holes }
+import ../reader
+import ../samples { wooden_layout }
 
 // The pieces' numbers for each lift of up to this many, in order.
 fn lifts_in(layout: Layout, max_pieces: Int) -> List<List<Int>> {
