@@ -1,12 +1,11 @@
 // Looks for a better plan that first lifts some track. It tries every lift of one piece, then of
 // two, and so on, and bridges what each leaves open just as it would any other layout.
-import ./bridge { Bridge, no_end_is_shared, run_between }
-import ./choosing { choose }
+import ./bridge { no_end_is_shared, run_between }
 import ./layout { Layout, PieceEnd }
 import ./lifting/attempt { are_buildable, try_lift, usual_effort }
-import ./pieces { Kind }
-import ./plan { Plan }
+import ./lifting/leaving_down { without_putting_back }
 import ./lifting/runs { PiecesToLift, Runs }
+import ./plan { Plan }
 import ./survey { Survey, open_ends_of }
 
 // The best plan that was found, which may lift nothing.
@@ -145,72 +144,4 @@ fn Score.is_unbeatable(self, layout: Layout, open_count: Size) -> Bool {
   has_switch = layout.kinds.any(kind => kind.is_switch() and kind.spare > 0)
   fewest_open = if has_switch and open_count >= 3 { 0 } else { open_count % 2 }
   @still_open <= fewest_open and @branches == 0
-}
-
-spec fn are_cut_from(bridges: [Bridge], wholes: [Bridge], kinds: [Kind]) -> Bool {
-  every bridge in bridges {
-    any whole in wholes { bridge.is_cut_from(whole, kinds) }
-  }
-}
-
-// Builds the same track, but a piece stays down if a bridge would begin or finish by putting it
-// back. The search may have found that bridge only with the piece lifted.
-fn without_putting_back(layout: Layout, runs: Runs, take plan: Plan) -> Plan {
-  proved require plan.keeps_to_spares(layout) and no_end_is_shared(plan.bridges)
-  claim result.keeps_to_spares(layout) and no_end_is_shared(result.bridges)
-  claim result.lifted.size <= plan.lifted.size
-  claim if layout.after_lifting(result.lifted) returns staying
-      and open_ends_of(staying) returns ends {
-    result == plan or run_between(result.bridges, ends)
-  }
-
-  claim are_cut_from(result.bridges, plan.bridges, layout.kinds)
-
-  var lifted = copy plan.lifted, shortened = List<Bridge>()
-  for bridge in plan.bridges {
-    invariant are_cut_from(shortened, plan.bridges, layout.kinds)
-
-    half_done = shorten(layout, runs, bridge, edit lifted)
-    shortened.push(shorten(layout, runs, half_done.reversed(), edit lifted))
-  }
-
-  if lifted.size == plan.lifted.size { return plan }
-  rest = layout.after_lifting(lifted)
-  open = open_ends_of(rest)
-  var bridges = List<Bridge>()
-  for bridge in shortened {
-    invariant run_between(bridges, open) and are_cut_from(bridges, plan.bridges, layout.kinds)
-
-    if as_found_among(open, bridge) is some(named) { bridges.push(named) }
-  }
-
-  Plan { lifted, bridges: choose(rest, bridges).bridges }
-}
-
-// Takes the pieces that only go back off the start of the bridge, and out of those that are lifted.
-fn shorten(layout: Layout, runs: Runs, bridge: Bridge, edit lifted: List<Size>) -> Bridge {
-  claim result.is_cut_from(bridge, layout.kinds) and lifted.size <= (old lifted).size
-
-  var start = bridge.start, dropped = 0
-  for way in bridge.ways {
-    start = runs.put_back(layout, lifted, start, way) else break
-    lifted.retain(position => position != start.piece)
-    dropped += 1
-  }
-
-  Bridge { ..bridge, start, ways: bridge.ways[dropped..] }
-}
-
-// The bridge as the search would give it: from the earlier of its ends, and naming the last of any
-// that are stacked. It's none if an end isn't open, as when the two now meet directly.
-fn as_found_among(open: [PieceEnd], bridge: Bridge) -> Bridge? {
-  claim if result is some(named) { open.has(named.start) and open.has(named.finish) }
-  claim every kinds: List<Kind> {
-    if result is some(named) { named.is_cut_from(bridge, kinds) }
-  }
-
-  start = try open.find_last_where(end => end.end == bridge.start.end)
-  finish = try open.find_last_where(end => end.end == bridge.finish.end)
-  named = Bridge { ..bridge, start: open[start], finish: open[finish] }
-  if start < finish { named } else { named.reversed() }
 }

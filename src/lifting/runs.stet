@@ -1,7 +1,7 @@
 // Lists the pieces that may be lifted together. They come up in runs. A run starts at an open end,
 // has no switch, and stops at a piece that stays, whose end it lays bare.
 import ../layout { Layout, PieceEnd }
-import ../pieces { EndIndex, Way }
+import ../pieces { EndIndex }
 import ../survey { Survey }
 
 pub type Runs {
@@ -29,6 +29,9 @@ pub fn Runs.of(layout: Layout, survey: Survey) -> Runs {
   Runs { open: survey.open, beyond }
 }
 
+// The end that's laid bare when a run lifts a piece, coming to it by this end.
+pub fn Runs.bare_beyond(self, end: PieceEnd) -> PieceEnd? { @beyond.get((end.piece, end.index)) }
+
 // The lifts that take one more piece, in the last run or in a new one after it. Growing the empty
 // lift again and again reaches each lift just once.
 pub fn Runs.grow(self, lift: PiecesToLift) -> List<PiecesToLift> {
@@ -47,25 +50,9 @@ pub fn Runs.grow(self, lift: PiecesToLift) -> List<PiecesToLift> {
 }
 
 fn Runs.lift_from(self, end: PieceEnd, lift: PiecesToLift, next_open: Size) -> PiecesToLift? {
-  bare = try @beyond.get((end.piece, end.index))
+  bare = try @bare_beyond(end)
 
   // Runs from the two ends of one stretch have to leave a piece between them.
   if lift.pieces.has(bare.piece) { return none }
   PiecesToLift { pieces: lift.pieces + [end.piece], last_bare: bare, next_open }
-}
-
-// If laying this way at a bare end only puts a lifted piece's kind back where that piece lay, this
-// is that piece's far end.
-pub fn Runs.put_back(self, layout: Layout, lifted: [Size], bare: PieceEnd, way: Way) -> PieceEnd? {
-  for position in lifted {
-    piece = layout.pieces[position]
-    if piece.kind != way.kind { continue }
-    for far in layout.ends_of(piece, position) {
-      if @beyond.get((position, far.index)) == bare and far.end == way.exit_from(bare.end) {
-        return far
-      }
-    }
-  }
-
-  none
 }
