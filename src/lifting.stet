@@ -3,6 +3,7 @@
 import ./bridge { no_end_is_shared, run_between }
 import ./layout { Layout, PieceEnd }
 import ./lifting/attempt { are_buildable, try_lift, usual_effort }
+import ./lifting/judge { Judge }
 import ./lifting/leaving_down { without_putting_back }
 import ./lifting/runs { PiecesToLift, Runs }
 import ./plan { Plan }
@@ -15,17 +16,6 @@ pub data BestLift {
   // ran out.
   complete_up_to: Int,
 }
-
-// What a plan leaves and takes. The fields are compared in this order, and lower is better.
-data Score {
-  still_open: Int,  // ends that were open before
-  branches: Int,    // open ends of the pieces that are added
-  lifted: Int,
-  laid: Int,
-  positions: List<Size>,
-}
-
-Score is Ordered
 
 // The plan can be built within the owner's limits.
 spec fn is_allowed(layout: Layout, plan: Plan, max_lifted: Int, max_pieces: Int) -> Bool {
@@ -81,67 +71,23 @@ pub fn find_lift(
 
   runs = Runs.of(layout, survey)
   open = Set.of(survey.open)
-  otherwise_open = unlifted.open_ends(layout)
-  unlifted_score = Score.of(unlifted, open, otherwise_open)
-  var best = copy unlifted, best_score = copy unlifted_score, left = Int(effort)
+  var judge = Judge.new(layout, open, unlifted), left = Int(effort)
 
   // The lifts that have been tried but not grown, with the smallest first.
   var tried = Deque<PiecesToLift>()
   tried.push_back(PiecesToLift {})
   while tried.pop_front() is some(smaller) {
-    invariant if unlifted.lifted.is_empty() and best.open_ends(layout) returns ends {
-      best == unlifted or is_better(survey.open, ends, otherwise_open)
-    }
-
     done = smaller.pieces.size
-    if done >= max_lifted { break }
-    if best.lifted.size <= done and best_score.is_unbeatable(layout, open.size) { break }
+    if done >= max_lifted or judge.is_settled(done) { break }
 
     for lift in runs.grow(smaller) {
       attempt = try_lift(layout, open, lift.pieces.sorted(), max_pieces, edit left)
-        else return BestLift { plan: best, complete_up_to: done }
-      plan = without_putting_back(layout, runs, attempt.plan)
-
-      // A plan is judged by surveying afresh, and not by what its bridges are meant to join.
-      after = plan.open_ends(layout)
-      has_break = after.any(end => end.piece < layout.pieces.size and not open.has(end))
-      score = Score.of(plan, open, after)
-      helps =
-        (score.still_open, score.branches) < (unlifted_score.still_open, unlifted_score.branches)
-      if not has_break and helps and score < best_score and joins_what_it_names(plan, after) {
-        best = plan
-        best_score = score
-      }
-
-      if not attempt.is_complete { return BestLift { plan: best, complete_up_to: done } }
+        else return BestLift { plan: judge.best, complete_up_to: done }
+      judge.consider(without_putting_back(layout, runs, attempt.plan))
+      if not attempt.is_complete { return BestLift { plan: judge.best, complete_up_to: done } }
       tried.push_back(lift)
     }
   }
 
-  BestLift { plan: best, complete_up_to: max_lifted }
-}
-
-fn joins_what_it_names(plan: Plan, after: [PieceEnd]) -> Bool {
-  plan.bridges.all(bridge => not after.any(end => bridge.joins(end)))
-}
-
-fn Score.of(plan: Plan, before: Set<PieceEnd>, after: [PieceEnd]) -> Score {
-  claim result.still_open == after.count(end => before.has(end))
-  claim result.still_open + result.branches == after.size
-
-  still_open = after.count(end => before.has(end))
-  Score {
-    still_open,
-    branches: after.size - still_open,
-    lifted: plan.lifted.size,
-    laid: plan.laid_count(),
-    positions: plan.lifted,
-  }
-}
-
-// Whether lifting more can't help. Ends are joined in pairs, unless a spare switch joins three.
-fn Score.is_unbeatable(self, layout: Layout, open_count: Size) -> Bool {
-  has_switch = layout.kinds.any(kind => kind.is_switch() and kind.spare > 0)
-  fewest_open = if has_switch and open_count >= 3 { 0 } else { open_count % 2 }
-  @still_open <= fewest_open and @branches == 0
+  BestLift { plan: judge.best, complete_up_to: max_lifted }
 }
