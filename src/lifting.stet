@@ -1,11 +1,12 @@
 // Looks for a better plan that first lifts some track. It tries every lift of one piece, then of
-// two, and so on, and bridges what each leaves open just as it would any other layout.
+// two, and so on. Each step of that has a module in lifting/: runs puts the lifts in order, attempt
+// bridges what one leaves open, leaving_down shortens that plan, and judge keeps the best.
 import ./bridge { no_end_is_shared, run_between }
 import ./layout { Layout, PieceEnd }
 import ./lifting/attempt { are_buildable, try_lift, usual_effort }
 import ./lifting/judge { Judge }
 import ./lifting/leaving_down { without_putting_back }
-import ./lifting/runs { PiecesToLift, Runs }
+import ./lifting/runs { Batch, LiftQueue, Runs }
 import ./plan { Plan }
 import ./survey { Survey, open_ends_of }
 
@@ -71,21 +72,15 @@ pub fn find_lift(
 
   runs = Runs.of(layout, survey)
   open = Set.of(survey.open)
-  var judge = Judge.new(layout, open, unlifted), left = Int(effort)
+  var queue = LiftQueue.new(runs), judge = Judge.new(layout, open, unlifted), left = Int(effort)
+  while queue.next_batch() is some(Batch { lifts, complete_up_to }) {
+    if complete_up_to >= max_lifted or judge.is_settled(complete_up_to) { break }
 
-  // The lifts that have been tried but not grown, with the smallest first.
-  var tried = Deque<PiecesToLift>()
-  tried.push_back(PiecesToLift {})
-  while tried.pop_front() is some(smaller) {
-    done = smaller.pieces.size
-    if done >= max_lifted or judge.is_settled(done) { break }
-
-    for lift in runs.grow(smaller) {
-      attempt = try_lift(layout, open, lift.pieces.sorted(), max_pieces, edit left)
-        else return BestLift { plan: judge.best, complete_up_to: done }
+    for lifted in lifts {
+      attempt = try_lift(layout, open, lifted, max_pieces, edit left)
+        else return BestLift { plan: judge.best, complete_up_to }
       judge.consider(without_putting_back(layout, runs, attempt.plan))
-      if not attempt.is_complete { return BestLift { plan: judge.best, complete_up_to: done } }
-      tried.push_back(lift)
+      if not attempt.is_complete { return BestLift { plan: judge.best, complete_up_to } }
     }
   }
 

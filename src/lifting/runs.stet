@@ -11,10 +11,43 @@ pub type Runs {
 }
 
 // Some runs, in the order of the open ends that they start at. By default there are none.
-pub data PiecesToLift {
+data PiecesToLift {
   pieces: List<Size> = [],
   last_bare: PieceEnd? = none,  // where the last run stops
   next_open: Size = 0,          // the index of the first open end after the last run's
+}
+
+// Gives out each lift just once, with the smallest first.
+pub type LiftQueue {
+  runs: read Runs,
+  ungrown: Deque<PiecesToLift>,  // these have been given out, but not the lifts that grow from them
+}
+
+// The lifts that grow from one smaller lift.
+pub data Batch {
+  lifts: List<List<Size>>,  // for each, its pieces' positions in rising order
+  complete_up_to: Size,     // every lift of this many pieces or fewer came in an earlier batch
+}
+
+pub fn LiftQueue.new(runs: Runs) -> LiftQueue {
+  var ungrown = Deque<PiecesToLift>()
+  ungrown.push_back(PiecesToLift {})
+  LiftQueue { runs, ungrown }
+}
+
+pub fn LiftQueue.next_batch(edit self) -> Batch? {
+  claim if result is some(batch) {
+    every lift in batch.lifts { lift.size == batch.complete_up_to + 1 }
+  }
+
+  smaller = try @ungrown.pop_front()
+  var lifts = List<List<Size>>()
+  for lift in take @runs.grow(smaller) {
+    lifts.push(lift.pieces.sorted())
+    @ungrown.push_back(lift)
+  }
+
+  Batch { lifts, complete_up_to: smaller.pieces.size }
 }
 
 pub fn Runs.of(layout: Layout, survey: Survey) -> Runs {
@@ -34,7 +67,7 @@ pub fn Runs.bare_beyond(self, end: PieceEnd) -> PieceEnd? { @beyond.get((end.pie
 
 // The lifts that take one more piece, in the last run or in a new one after it. Growing the empty
 // lift again and again reaches each lift just once.
-pub fn Runs.grow(self, lift: PiecesToLift) -> List<PiecesToLift> {
+fn Runs.grow(self, lift: PiecesToLift) -> List<PiecesToLift> {
   claim every each in result { each.pieces.size == lift.pieces.size + 1 }
 
   var grown = List<PiecesToLift>()

@@ -6,13 +6,14 @@ import ../samples { wooden_layout }
 // The pieces' numbers for each lift of up to this many, in order.
 fn lifts_in(layout: Layout, max_pieces: Int) -> List<List<Int>> {
   runs = Runs.of(layout, Survey.of(layout.ends()))
-  var all = List<PiecesToLift>(), last: List<PiecesToLift> = [PiecesToLift {}]
-  for _ in 0..max_pieces {
-    last = last.flat_map(lift => runs.grow(lift))
-    all.extend(last)
+  var queue = LiftQueue.new(runs), all = List<List<Size>>()
+  while queue.next_batch() is some(batch) and batch.complete_up_to < max_pieces {
+    expect batch.lifts.all(lift => lift.size == batch.complete_up_to + 1)
+    all.extend(batch.lifts)
   }
 
-  all.map(lift => lift.pieces.map(index => index + 1).sorted()).sorted()
+  expect all.map(lift => lift.size).is_sorted()
+  all.map(lift => lift.map(index => index + 1)).sorted()
 }
 
 test "runs from both ends leave a piece between them" {
