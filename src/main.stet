@@ -5,10 +5,9 @@ import io
 import system
 import ./advice { Advice }
 import ./floor { Floor }
-import ./layout { Layout }
-import ./owning
+import ./input { Input }
+import ./outcome { Failure, Outcome, bad_input, lost_output }
 import ./picture
-import ./reader
 import ./report
 import ./saving
 import ./scene { Overlay, laid_track }
@@ -37,13 +36,6 @@ Options is cli.Cli {
   save as "--save FILE"
 }
 
-table Outcome | exit_code: u8 {
-  closed      | 0
-  open        | 1
-  bad_input   | 2
-  lost_output | 3
-}
-
 table Output | option: Str | noun: Str {
   picture    | "--svg"     | "picture"
   new_layout | "--save"    | "layout"
@@ -52,48 +44,17 @@ table Output | option: Str | noun: Str {
 // No file is saved until it's known not to be the layout.
 claim before io.save(path, _) { last holds_layout(path, _) returned false }
 
-type Failure { outcome: Outcome, message: Text }
-
-// What was read. It counts as piped unless it came from an ordinary file by that file's name.
-data Input { file: cli.File?, bytes: List<u8>, is_piped: Bool }
-
-fn Input.read(file: cli.File?) -> Input {
-  stream = io.reader_or_stdin(file?.path())
-  is_stdin = file?.text() is none | some("/dev/stdin" | "/dev/fd/0")
-  is_piped = is_stdin or stream.size() is none
-  Input { file, bytes: stream.read_all(), is_piped }
-}
-
-fn read_layout(text: Str) -> Layout {
-  layout = reader.parse(text) catch e {
-    fail bad_input(match e {
-      reader.Mistake(mistake) => "line {mistake.line_number}: {mistake.message}"
-      owning.Shortage(short) => {
-        "the layout has {short.laid} of {short.name} on the floor, but you own {short.owned}"
-      }
-    })
-  }
-
-  if layout.pieces.is_empty() { fail bad_input("the layout lays no pieces") }
-  if layout.laid_count() == 0 { fail bad_input("the layout lifts all of its pieces") }
-  layout
-}
-
-fn bad_input(take message: Text) -> Failure { Failure { outcome: :bad_input, message } }
-
 fn print(text: Str) {
-  io.with_stdout(add => add(text)) catch e {
-    fail Failure { outcome: :lost_output, message: "the report is incomplete: {e}" }
-  }
+  io.with_stdout(add => add(text)) catch e { fail lost_output("the report is incomplete: {e}") }
 }
 
 // Piped text may have come from any files, so this goes by the contents too.
 fn holds_layout(path: Path, input: Input) -> Bool {
   if input.file is some(file) and io.is_same_file(file.path(), path) { return true }
   stat = io.stat(path) else return false
-  least_size = if input.is_piped { 1 } else { input.bytes.size }
-  if stat.kind is not :file or not (least_size <= stat.size <= input.bytes.size) { return false }
-  input.bytes.contains(io.read(path))
+  least_size = if input.is_piped { 1 } else { input.text.size }
+  if stat.kind is not :file or not (least_size <= stat.size <= input.text.size) { return false }
+  input.text.bytes.contains(io.read(path))
 }
 
 fn refuse_to_overwrite(output: Output, path: Path, input: Input) {
@@ -109,13 +70,12 @@ fn name_one_file(first: Path, second: Path) -> Bool {
 }
 
 fn unsaved(output: Output, reason: io.Error) -> Failure {
-  Failure { outcome: :lost_output, message: "the {output.noun} wasn't saved: {reason}" }
+  lost_output("the {output.noun} wasn't saved: {reason}")
 }
 
 fn run(options: Options) -> Outcome {
-  input = Input.read(options.file) catch e { fail bad_input("{e}") }
-  source = input.bytes.utf8() else fail bad_input("the layout isn't UTF-8 text")
-  layout = read_layout(source)
+  input = Input.read(options.file)
+  layout = input.layout()
 
   picture_path = options.svg?.path()
   layout_path = options.save?.path()
@@ -145,7 +105,7 @@ fn run(options: Options) -> Outcome {
     if advice.plan.is_empty() {
       io.print_error("toytrack: there's no suggestion, so nothing was saved for --save")
     } else {
-      text = saving.layout_file(source, layout, advice.plan)
+      text = saving.layout_file(input.text, layout, advice.plan)
       io.save(path, text) catch e { fail unsaved(:new_layout, e) }
     }
   }
