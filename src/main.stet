@@ -1,13 +1,15 @@
 // The command: it reads a layout, prints what it finds, and may save a picture and a new layout.
 import cli
-import file_details
 import io
 import system
 import ./advice { Advice }
 import ./floor { Floor }
 import ./input { Input }
-import ./outcome { Failure, Outcome, bad_input, lost_output }
+import ./layout { Layout }
+import ./outcome { Outcome, lost_output }
+import ./outputs { Output, Outputs }
 import ./picture
+import ./plan { Plan }
 import ./report
 import ./saving
 import ./scene { Overlay, laid_track }
@@ -36,57 +38,36 @@ Options is cli.Cli {
   save as "--save FILE"
 }
 
-table Output | option: Str | noun: Str {
-  picture    | "--svg"     | "picture"
-  new_layout | "--save"    | "layout"
-}
-
 // No file is saved until it's known not to be the layout.
-claim before io.save(path, _) { last holds_layout(path, _) returned false }
+claim before io.save(path, _) { last outputs.holds_layout(path, _) returned false }
 
-fn print(text: Str) {
-  io.with_stdout(add => add(text)) catch e { fail lost_output("the report is incomplete: {e}") }
-}
+fn main() -> u8 {
+  options = cli.read<Options>("toytrack") catch e { return cli.report(e) }
+  outcome = run(options) catch failure {
+    return io.report(failure.outcome.exit_code, "toytrack: {system.unquoted_line(failure.message)}")
+  }
 
-// Piped text may have come from any files, so this goes by the contents too.
-fn holds_layout(path: Path, input: Input) -> Bool {
-  if input.file is some(file) and io.is_same_file(file.path(), path) { return true }
-  stat = io.stat(path) else return false
-  least_size = if input.is_piped { 1 } else { input.text.size }
-  if stat.kind is not :file or not (least_size <= stat.size <= input.text.size) { return false }
-  input.text.bytes.contains(io.read(path))
-}
-
-fn refuse_to_overwrite(output: Output, path: Path, input: Input) {
-  is_layout = holds_layout(path, input) catch e { fail unsaved(output, e) }
-  if is_layout { fail bad_input("{output.option} would overwrite the layout") }
-}
-
-// The file needn't exist yet, and a save would follow a link to it even then.
-fn name_one_file(first: Path, second: Path) -> Bool {
-  one = file_details.resolve_link(first)
-  other = file_details.resolve_link(second)
-  io.is_same_file(one, other) or (io.is_within(one, other) and io.is_within(other, one))
-}
-
-fn unsaved(output: Output, reason: io.Error) -> Failure {
-  lost_output("the {output.noun} wasn't saved: {reason}")
+  outcome.exit_code
 }
 
 fn run(options: Options) -> Outcome {
   input = Input.read(options.file)
   layout = input.layout()
-
-  picture_path = options.svg?.path()
-  layout_path = options.save?.path()
-  if picture_path is some(path) { refuse_to_overwrite(:picture, path, input) }
-  if layout_path is some(path) { refuse_to_overwrite(:new_layout, path, input) }
-  if picture_path is some(first) and layout_path is some(second) {
-    is_shared = name_one_file(first, second) catch e { fail unsaved(:new_layout, e) }
-    if is_shared { fail bad_input("--svg and --save name the same file") }
-  }
+  files = Outputs { picture: options.svg?.path(), new_layout: options.save?.path() }
+  files.refuse_overwrites(input)
 
   survey = Survey.of(layout.ends())
+  advice = print_report(layout, survey, options)
+  if files.picture is some(path) {
+    Output.picture.save(path, picture.draw(layout, survey.open, advice))
+  }
+
+  if files.new_layout is some(path) { save_suggestion(path, input.text, layout, advice.plan) }
+  if survey.open.is_empty() { :closed } else { :open }
+}
+
+// The findings are printed before the search, which may take seconds. Returns what it advised.
+fn print_report(layout: Layout, survey: Survey, options: Options) -> Advice {
   floor = Floor.of(layout)
   print(report.findings(layout, survey) + report.overlaps(floor.overlaps(layout, survey.open)))
 
@@ -97,27 +78,17 @@ fn run(options: Options) -> Outcome {
     print(sketch.draw(laid_track(layout), Overlay.of_plan(layout, survey.open, advice.plan)))
   }
 
-  if picture_path is some(path) {
-    io.save(path, picture.draw(layout, survey.open, advice)) catch e { fail unsaved(:picture, e) }
-  }
-
-  if layout_path is some(path) {
-    if advice.plan.is_empty() {
-      io.print_error("toytrack: there's no suggestion, so nothing was saved for --save")
-    } else {
-      text = saving.layout_file(input.text, layout, advice.plan)
-      io.save(path, text) catch e { fail unsaved(:new_layout, e) }
-    }
-  }
-
-  if survey.open.is_empty() { :closed } else { :open }
+  advice
 }
 
-fn main() -> u8 {
-  options = cli.read<Options>("toytrack") catch e { return cli.report(e) }
-  outcome = run(options) catch failure {
-    return io.report(failure.outcome.exit_code, "toytrack: {system.unquoted_line(failure.message)}")
-  }
+fn print(text: Str) {
+  io.with_stdout(add => add(text)) catch e { fail lost_output("the report is incomplete: {e}") }
+}
 
-  outcome.exit_code
+fn save_suggestion(path: Path, source: Str, layout: Layout, plan: Plan) {
+  if plan.is_empty() {
+    io.print_error("toytrack: there's no suggestion, so nothing was saved for --save")
+  } else {
+    Output.new_layout.save(path, saving.layout_file(source, layout, plan))
+  }
 }
