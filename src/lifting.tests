@@ -7,9 +7,9 @@ import ./joints { End }
 import ./model { Model, model_with_holes, model_with_stacked_ends, model_with_strays }
 import ./pieces { Piece }
 import ./reader
-import ./report { plan_lines }
 import ./samples { wooden_layout }
 import ./search { find_bridges }
+import ./writer { plan_lines }
 
 fn best_lift_in(
   layout: Layout,

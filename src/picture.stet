@@ -5,8 +5,8 @@ import ./advice { Advice }
 import ./layout { Layout, PieceEnd }
 import ./outline { Bounds, Spot, mm }
 import ./plan { Plan }
-import ./report { bridge_line }
 import ./scene { Marker, Overlay, Stretch, bounds_of, laid_track }
+import ./writer { bridge_line }
 
 // These are in pixels.
 const panel_width = 560.0

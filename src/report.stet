@@ -1,12 +1,11 @@
 // The text that the command prints. Each section after the first begins with a blank line.
 import ./advice { Advice, Alternatives, LiftProgress }
-import ./bridge { Bridge }
 import ./geometry { turned }
 import ./layout { Layout, PieceEnd }
 import ./plan { Plan }
-import ./reader { max_repeats }
 import ./survey { Pair, Survey }
 import ./wording { compass, exact, millimeters }
+import ./writer { bridge_line, end_names, handful_text, plan_lines }
 
 const joints_per_line = 8
 
@@ -70,17 +69,6 @@ fn lifting_text(layout: Layout, plan: Plan, lifting: LiftProgress) -> Text {
   text
 }
 
-// The line of a layout file that builds the bridge.
-pub fn bridge_line(layout: Layout, bridge: Bridge) -> Text {
-  words = bridge.ways.map(way => layout.kinds[way.kind].word_for(way))
-  var line = "from {bridge.start.name()} lay"
-  for same in words.chunks_by(word => word[..]) {
-    for run in same.chunks(max_repeats) { line += " {counted(run.size, run[0])}" }
-  }
-
-  line
-}
-
 fn alternative_lines(layout: Layout, alternatives: Alternatives) -> List<Text> {
   first = alternatives.best[0]
   count = alternatives.count.with_noun("way", "ways")
@@ -98,25 +86,14 @@ fn alternative_lines(layout: Layout, alternatives: Alternatives) -> List<Text> {
       line += "  # adds {switches.with_noun("switch", "switches")}"
     }
 
-    if not bridge.also_joins.is_empty() { line += ", and also joins {names(bridge.also_joins)}" }
+    if not bridge.also_joins.is_empty() {
+      line += ", and also joins {end_names(bridge.also_joins)}"
+    }
+
     lines.push(line)
   }
 
   lines
-}
-
-// The lines of a layout file that carry out the plan.
-pub fn plan_lines(layout: Layout, plan: Plan) -> List<Text> {
-  lines =
-    plan.bridges.map(bridge => "{bridge_line(layout, bridge)}  # joins {names(bridge.ends()[1..])}")
-  if plan.lifted.is_empty() { lines } else { [lift_line(layout, plan.lifted)] + lines }
-}
-
-fn lift_line(layout: Layout, lifted: [Size]) -> Text {
-  var counts = List.filled(layout.kinds.size, 0)
-  for position in lifted { counts[layout.pieces[position].kind] += 1 }
-  numbers = lifted.map(position => "{position + 1}")
-  "lift {numbers.join(" ")}  # {handful_text(layout, counts)}"
 }
 
 // What's left open is found by surveying the layout afresh, with the plan's pieces in it.
@@ -144,25 +121,9 @@ fn plan_text(layout: Layout, plan: Plan, is_best: Bool) -> Text {
 
   section(title, plan_lines(layout, plan))
     + "  That {work}, and {outcome}.\n"
-    + "  Still spare after that: {handful_text(built, built.kinds.map(kind => Int(kind.spare)))}\n"
+    + "  Still spare after that: {handful_text(built, built.kinds.map(kind => kind.spare))}\n"
     + section("Ends still open", survey.open.map(end => open_end_line(built, end)))
     + section("Gaps that remain", survey.gaps().flat_map(gap => gap_lines(gap)))
-}
-
-fn names(ends: [PieceEnd]) -> Text { ends.map(end => end.name()).join(" and ") }
-
-// There's a count for each kind of piece.
-fn handful_text(layout: Layout, counts: [Int]) -> Text {
-  var words = List<Text>()
-  for index, count in counts {
-    if count > 0 { words.push(counted(count, layout.kinds[index].name)) }
-  }
-
-  if words.is_empty() { "nothing" } else { words.join(" ") }
-}
-
-pub fn counted(count: Int, word: Str) -> Text {
-  if count == 1 { word } else { "{count}*{word}" }
 }
 
 fn piece_count(count: Int) -> Text { count.with_noun("piece", "pieces") }

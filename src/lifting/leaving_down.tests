@@ -1,6 +1,6 @@
-import ../report { plan_lines }
 import ../samples { wooden_layout }
 import ../survey { Survey }
+import ../writer { plan_lines }
 import ./attempt { try_lift, usual_effort }
 
 // The lines of the best plan that lifts the numbered pieces, less those that it would put back.
