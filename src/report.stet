@@ -1,5 +1,6 @@
 // The text that the command prints. Each section after the first begins with a blank line.
 import ./advice { Advice, Alternatives, LiftProgress }
+import ./gaps { find_gaps }
 import ./geometry { turned }
 import ./layout { Layout, PieceEnd }
 import ./plan { Plan }
@@ -24,7 +25,7 @@ pub fn findings(layout: Layout, survey: Survey) -> Text {
   "{verdict}: {pieces}, {joints}, {open}.\n"
     + section("Ends that meet", joint_lines(survey.joints))
     + section("Open ends", survey.open.map(end => open_end_line(layout, end)))
-    + section("Gaps", survey.gaps().flat_map(gap => gap_lines(gap)))
+    + section("Gaps", find_gaps(survey.open).flat_map(gap => gap_lines(gap)))
 }
 
 // Overlaps don't stop a layout from closing, since it may have an overpass.
@@ -123,7 +124,7 @@ fn plan_text(layout: Layout, plan: Plan, is_best: Bool) -> Text {
     + "  That {work}, and {outcome}.\n"
     + "  Still spare after that: {handful_text(built, built.kinds.map(kind => kind.spare))}\n"
     + section("Ends still open", survey.open.map(end => open_end_line(built, end)))
-    + section("Gaps that remain", survey.gaps().flat_map(gap => gap_lines(gap)))
+    + section("Gaps that remain", find_gaps(survey.open).flat_map(gap => gap_lines(gap)))
 }
 
 fn piece_count(count: Int) -> Text { count.with_noun("piece", "pieces") }
