@@ -74,6 +74,12 @@ pub fn find_lift(
   open = Set.of(survey.open)
   var queue = LiftQueue.new(runs), judge = Judge.new(layout, open, unlifted), left = Int(effort)
   while queue.next_batch() is some(Batch { lifts, complete_up_to }) {
+    invariant if unlifted.lifted.is_empty()
+        and judge.best.open_ends(layout) returns after
+        and unlifted.open_ends(layout) returns otherwise {
+      judge.best == unlifted or is_better(survey.open, after, otherwise)
+    }
+
     if complete_up_to >= max_lifted or judge.is_settled(complete_up_to) { break }
 
     for lifted in lifts {
