@@ -1,6 +1,6 @@
 // Sorts a layout's ends into joints and open ends.
 import ./joints { are_true_joints, find_partners, joins }
-import ./layout { Layout, PieceEnd }
+import ./layout { Layout, PieceEnd, count_named }
 
 pub data Pair { first: PieceEnd, second: PieceEnd }
 
@@ -19,14 +19,8 @@ pub fn Survey.of(ends: [PieceEnd]) -> Survey {
     every second in result.open { not joins(first.end, second.end) }
   }
 
-  // No end goes unreported, and none is made up.
-  claim every end in ends {
-    result.open.has(end) or any joint in result.joints { joint.first == end or joint.second == end }
-  }
-
-  claim every end in result.open { ends.has(end) }
-
-  // So an end that's given once is either open or in just one joint.
+  // No end goes unreported and none is made up, and one that's given once is either open or in just
+  // one joint.
   claim every end: PieceEnd { result.mentions(end) == ends.count(given => given == end) }
 
   partners = find_partners(ends.map(each => each.end))
@@ -74,6 +68,12 @@ pub fn open_ends_of(layout: Layout) -> List<PieceEnd> { Survey.of(layout.ends())
 pub proof fn each_end_is_listed_once(layout: Layout) {
   claim if layout.ends() returns ends {
     every end in ends { Survey.of(ends).mentions(end) == 1 }
+  }
+
+  prove if layout.ends() returns ends {
+    every end in ends {
+      1 <= ends.count(given => given == end) <= count_named(ends, end.piece, end.index)
+    }
   }
 }
 
