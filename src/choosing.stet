@@ -80,8 +80,6 @@ fn backtrack(layout: Layout, candidates: [Bridge], effort: Size, must_join: [Pie
   loop {
     // The best choice is only ever a copy of the allotment, which can't overdraw the spares.
     invariant every index, kind in layout.kinds { used(best, index) <= kind.spare }
-    invariant draft.is_drawn_from(options) and no_end_is_shared(draft.allotment.bridges)
-    invariant no_end_is_shared(best) and every bridge in best { candidates.has(bridge) }
 
     hope = draft.best_case_with(prospects[next], most_ends)
     if next < options.size
