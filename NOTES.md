@@ -51,7 +51,6 @@
   unless a switch joins some other end in only one of them.
 - A spare switch may be part of a bridge. The report says if its third end joins an open end too,
   and otherwise lists it as open. That end is never stacked on an open end, however short its piece.
-- The suggestion is ranked as README.md says for lifting, even without `--lift`.
 - A bare end counts as joined again if the third end of a suggested switch joins it.
 - The search gives up after 4 million tries, and says what length it finished. Choosing the
   suggestion has a limit too, and the report says when it was reached.

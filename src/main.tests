@@ -4,6 +4,23 @@ import server/scenarios { run_command, start_command, write_file }
 import ./command/harness { refusal, with_tool }
 import ./samples { wooden }
 
+const readme: [u8] = embed "../README.md"
+const first_layout: [u8] = embed "../examples/oval.track"
+
+// The text as README.md shows it, indented and between blank lines.
+fn as_block(text: Str) -> Text {
+  "\n\n" + text.lines().map(line => "{"    {line}".trim_end()}\n").join("") + "\n"
+}
+
+test "README.md's first layout runs as it's shown" with scenarios {
+  layout = first_layout.utf8() else panic("the example is text")
+  with_tool(() => {
+    write_file("oval.track", layout)
+    expect readme.contains(as_block(layout))
+    expect readme.contains(as_block(run_command("oval.track --no-sketch").stdout))
+  })
+}
+
 test "the exit code says whether the layout closes" with scenarios {
   with_tool(() => {
     closed = run_command("circle")
