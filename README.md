@@ -219,9 +219,9 @@ Each promise below is backed in one of three ways.
   that panics, as one would if a coordinate outgrew 64 bits. Those about bridges and lifting would
   also hold for a search that found none.
 - **Checked** means that the program checks its own answer on every run, before it shows it.
-- **Tested** means that it's only been tried on examples. Many of those tests compare the program
-  with a model that shares no code with it (src/model.tests), which draws small sets of straights,
-  curves and switches, with any connectors.
+- **Tested** means that it's only been tried, on examples and on generated layouts. Many of those
+  tests compare the program with a model that shares no code with it (src/model.tests), which draws
+  small sets of straights, curves and switches, with any connectors.
 
 ### Positions and joints
 
